@@ -1,0 +1,38 @@
+fn only_entry(text: Str) -> Entry { entries(text)[0] }
+
+test "an entry has a kind, a name and fields" {
+  found = entries("# Trim\r\n\r\n  Task\tFit the seat : Time 20 s,, with a, with b c # slow\r\n")
+  expect found.size == 1
+  expect found[0].kind == "task" and found[0].name == "Fit the seat" and found[0].line_number == 3
+  expect found[0].value("time") == "20 s"
+  expect found[0].values("with") == ["a", "b c"]
+}
+
+test "a number is read in thousandths of its unit" {
+  entry = only_entry("x: walk 1.25 m/s, length 100m")
+  expect entry.thousandths("walk", :speed) == 1250
+  expect entry.thousandths("length", :length) == 100_000
+  expect entry.thousandths("margin", :margin, if_missing: 7) == 7
+}
+
+test "a number has to be in range" {
+  value = each("0.999 m", "100.001 m", "-3 m", "1.0001 m", "1e99 m", "m", "600 cm")
+  expect only_entry("x: length {value}").thousandths("length", :length) fails Mistake {
+    message: "`length` has to be from 1 to 100 m, with at most three decimals",
+    ..,
+  }
+}
+
+test "mistakes in the syntax are named" {
+  expect entries("\nstation Doors") fails Mistake { line_number: some(2), .. }
+  expect entries("a\u{1b}b:") fails Mistake { message: "there's a control character here", .. }
+
+  entry = only_entry("x: length 6, walk 1 m/s, walk 2 m/s")
+  expect entry.allow_only(["walk"]) fails Mistake { message: "`length` isn't one of: walk", .. }
+  expect entry.value("walk") fails Mistake { message: "`walk` is given twice", .. }
+  expect entry.thousandths("time", :task_time) fails Mistake { message: "`time` is missing", .. }
+  expect entry.thousandths("length", :length) fails Mistake {
+    message: "`length` needs its unit, which is m",
+    ..,
+  }
+}
