@@ -1,0 +1,36 @@
+// The assembly line: its stations, their tasks and its relief workers.
+//
+// Everything is counted in whole numbers, so that a run repeats exactly. Times are in milliseconds.
+// A distance is the number of microseconds that the conveyor takes to cover it, which makes the
+// conveyor's speed the same on every line. A place is a distance from the start of the line.
+
+// The distance that the conveyor covers in a millisecond.
+pub const conveyor_pace = 1000
+
+// The distance that a person walks in a millisecond. Anyone slower could never catch a car.
+pub type Pace = Int where it > conveyor_pace
+
+// How far a task's time may be from its standard, either way, in thousandths of a percent.
+pub type Variation = Int where 0 <= it <= 90_000
+
+pub type TaskMs = Int where 100 <= it <= 3_600_000
+
+pub data Task { name: Text, standard_ms: TaskMs, needs: List<Text>, excludes: List<Text> }
+
+// One worker's stretch of the line. Both ends are multiples of `conveyor_pace`, so a car reaches
+// them on a whole millisecond.
+pub data Station { name: Text, start: Int, end: Int, pace: Pace, tasks: List<Task> }
+
+pub data Relief { name: Text, pace: Pace }
+
+// A relief worker stands at the station `at`, and answers calls from `first` to `last`.
+pub data Post { at: Size, first: Size, last: Size } where first <= at <= last
+
+pub data Line {
+  cycle_ms: Int,  // how often a car arrives while the line is moving
+  variation: Variation,
+  margin: Int,  // a worker calls if she expects to finish nearer than this to the end
+  options: List<Text>,
+  stations: List<Station>,
+  relief: List<Relief>,
+}

@@ -1,0 +1,150 @@
+// Reads a line file, which describes the line and says where its relief workers stand now.
+import ./entry as syntax { Entry }
+import ./input { Mistake, is_same_name }
+import ./line { Line, Pace, Post, Relief, Station, Task, conveyor_pace }
+
+// There's a post for each relief worker, which is none if she hasn't been given one.
+pub data LineFile { line: Line, posts: List<Post?> }
+
+// The conveyor's speed, which turns meters into the simulation's distances.
+data Conveyor { cycle_ms: Int, spacing_mm: Int }
+
+fn Conveyor.distance(self, mm: Int) -> Int { mm * @cycle_ms / @spacing_mm * conveyor_pace }
+
+fn read_pace(entry: Entry, conveyor: Conveyor) -> Pace {
+  mm_per_second = entry.thousandths("walk", :speed)
+  Pace.of(mm_per_second * conveyor.cycle_ms / conveyor.spacing_mm)
+    else fail entry.mistake("`walk` has to be faster than the line moves")
+}
+
+fn read_name(entry: Entry, taken: [Text]) -> Text {
+  if entry.name.is_empty() {
+    fail entry.mistake("a {entry.kind} needs a name before the colon")
+  }
+
+  if entry.name.contains(",") { fail entry.mistake("a name can't have a comma in it") }
+  if taken.any(name => is_same_name(name, entry.name)) {
+    fail entry.mistake("there's already a {entry.kind} named `{entry.name}`")
+  }
+
+  entry.name
+}
+
+fn add_options(entry: Entry, edit options: List<Text>) {
+  for option in entry.items {
+    if option.chars.any(char => char.is_space()) {
+      fail entry.mistake("an option is one word, so put a comma or a hyphen in `{option}`")
+    }
+
+    if not options.any(known => is_same_name(known, option)) { options.push(option) }
+  }
+}
+
+fn read_options(entry: Entry, key: Str, options: [Text]) -> List<Text> {
+  entry.values(key).map(name => {
+    copy (options.first_where(option => is_same_name(option, name))
+      else fail entry.mistake("`{name}` isn't in the `options:` above"))
+  })
+}
+
+fn read_task(entry: Entry, earlier: [Task], options: [Text]) -> Task {
+  entry.allow_only(["time", "with", "without"])
+  needs = read_options(entry, "with", options)
+  excludes = read_options(entry, "without", options)
+  if needs.first_where(option => excludes.has(option)) is some(both) {
+    fail entry.mistake("no car is both with and without `{both}`")
+  }
+
+  Task {
+    name: read_name(entry, earlier.map(task => task.name)),
+    standard_ms: entry.thousandths("time", :task_time),
+    needs,
+    excludes,
+  }
+}
+
+// Each station begins where the one before it ends.
+fn read_station(entry: Entry, earlier: [Station], conveyor: Conveyor) -> Station {
+  entry.allow_only(["length", "walk"])
+  start = earlier.last()?.end else 0
+  Station {
+    name: read_name(entry, earlier.map(station => station.name)),
+    start,
+    end: start + conveyor.distance(entry.thousandths("length", :length)),
+    pace: read_pace(entry, conveyor),
+    tasks: [],
+  }
+}
+
+fn find_station(entry: Entry, key: Str, stations: [Station]) -> Size? {
+  name = try entry.value(key)
+  stations.find_where(station => is_same_name(station.name, name))
+    else fail entry.mistake("there's no station named `{name}`")
+}
+
+fn read_post(entry: Entry, stations: [Station]) -> Post? {
+  from = find_station(entry, "from", stations)
+  to = find_station(entry, "to", stations)
+  at = find_station(entry, "at", stations) else {
+    if from is none and to is none { return none }
+    fail entry.mistake("`at` is missing")
+  }
+
+  first = from else at
+  last = to else at
+  if not (first <= at <= last) {
+    fail entry.mistake("`from`, `at` and `to` have to be in that order along the line")
+  }
+
+  Post { at, first, last }
+}
+
+pub fn parse(text: Str) -> LineFile {
+  entries = syntax.entries(text)
+  if entries.is_empty() or entries[0].kind != "line" {
+    message = "the first entry has to be like `line: cycle 60 s, spacing 6 m, variation 10%`"
+    fail Mistake { line_number: none, message }
+  }
+
+  header = entries[0]
+  header.allow_only(["cycle", "spacing", "variation", "margin"])
+  conveyor = Conveyor {
+    cycle_ms: header.thousandths("cycle", :cycle),
+    spacing_mm: header.thousandths("spacing", :length),
+  }
+
+  var line = Line {
+    cycle_ms: conveyor.cycle_ms,
+    variation: header.thousandths("variation", :variation),
+    margin: conveyor.distance(header.thousandths("margin", :margin, if_missing: 0)),
+    options: [],
+    stations: [],
+    relief: [],
+  }
+
+  for entry in entries[1..] {
+    match entry.kind {
+      "options" => add_options(entry, edit line.options)
+      "station" => line.stations.push(read_station(entry, line.stations, conveyor))
+      "task" => {
+        edit station = line.stations.last() else fail entry.mistake("a task goes below its station")
+        station.tasks.push(read_task(entry, station.tasks, line.options))
+      }
+      "relief" => {
+        entry.allow_only(["walk", "at", "from", "to"])
+        name = read_name(entry, line.relief.map(relief => relief.name))
+        line.relief.push(Relief { name, pace: read_pace(entry, conveyor) })
+      }
+      else => fail entry.mistake("expected options, station, task or relief, not `{entry.kind}`")
+    }
+  }
+
+  if line.stations.is_empty() {
+    fail Mistake { line_number: none, message: "there are no stations" }
+  }
+
+  // Posts are read last, so that relief workers may be listed above their stations.
+  posts =
+    entries.filter(entry => entry.kind == "relief").map(entry => read_post(entry, line.stations))
+  LineFile { line, posts }
+}

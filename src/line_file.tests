@@ -1,0 +1,70 @@
+const top = """
+  line: cycle 60 s, spacing 6 m, variation 12.5%, margin 0.5 m
+  options: Sunroof, tow
+  station Toldo: length 8 m, walk 1.2 m/s
+    task Panel: time 20.5 s, with SUNROOF, without tow
+  station Vestidura: length 6 m, walk 1 m/s
+  """
+
+test "a line is read in the simulation's units" {
+  line = parse(top).line
+  expect line.cycle_ms == 60_000 and line.variation == 12_500 and line.margin == 5_000_000
+  expect line.stations == [
+    Station {
+      name: "Toldo",
+      start: 0,
+      end: 80_000_000,
+      pace: 12_000,
+      tasks: [Task { name: "Panel", standard_ms: 20_500, needs: ["Sunroof"], excludes: ["tow"] }],
+    },
+    Station { name: "Vestidura", start: 80_000_000, end: 140_000_000, pace: 10_000, tasks: [] },
+  ]
+}
+
+test "a relief worker may have no post, one station or several" {
+  file = parse("""
+    {top}
+    relief Ana: walk 1.5 m/s
+    relief Beto: walk 1 m/s, at toldo
+    relief Cruz: walk 1 m/s, at Vestidura, from Toldo, to Last one
+    station Last one: length 6 m, walk 1 m/s
+    """)
+  expect file.line.relief[0] == Relief { name: "Ana", pace: 15_000 }
+  expect file.posts == [none, Post { at: 0, first: 0, last: 0 }, Post { at: 1, first: 0, last: 2 }]
+}
+
+test "a mistake is reported with its line" {
+  (entry, message) = each(
+    ("stasion A: length 6 m", "expected options, station, task or relief, not `stasion`"),
+    ("station: length 6 m, walk 1 m/s", "a station needs a name before the colon"),
+    ("station A, B: length 6 m, walk 1 m/s", "a name can't have a comma in it"),
+    ("station TOLDO: length 6 m, walk 1 m/s", "there's already a station named `TOLDO`"),
+    ("station A: length 6 m, walk 0.1 m/s", "`walk` has to be faster than the line moves"),
+    ("task A: time 5 s, with sunrof", "`sunrof` isn't in the `options:` above"),
+    ("task A: time 5 s, whit tow", "`whit` isn't one of: time, with, without"),
+    ("task A: time 5 s, with tow, without tow", "no car is both with and without `tow`"),
+    ("options: tow bar", "an option is one word, so put a comma or a hyphen in `tow bar`"),
+    ("relief A: walk 1 m/s, at Doors", "there's no station named `Doors`"),
+    ("relief A: walk 1 m/s, to Toldo", "`at` is missing"),
+    (
+      "relief A: walk 1 m/s, at Vestidura, to Toldo",
+      "`from`, `at` and `to` have to be in that order along the line",
+    ),
+  )
+  _ = parse("{top}\n{entry}") catch mistake {
+    expect mistake == Mistake { line_number: 6, message }
+    return
+  }
+
+  expect false
+}
+
+test "a file needs its header, and a station before any task" {
+  header = "line: cycle 60 s, spacing 6 m, variation 0%"
+  expect parse("") fails Mistake { line_number: none, .. }
+  expect parse(header) fails Mistake { message: "there are no stations", .. }
+  expect parse("{header}\ntask A: time 1 s") fails Mistake {
+    message: "a task goes below its station",
+    ..,
+  }
+}
