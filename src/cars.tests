@@ -1,0 +1,33 @@
+const known: List<Text> = ["sunroof", "tow"]
+
+fn mistake_in(text: Str) -> Mistake? {
+  _ = parse(text, known) catch found { return found }
+  none
+}
+
+test "a spreadsheet's export is read" {
+  text = "\u{feff}Locked;Color;Car;Options\r\nSÍ;red; A1 ;TOW  sunroof tow\r\n;;;\r\n;blue;A2;\r\n"
+  expect parse(text, known) == [
+    Car { id: "A1", options: ["sunroof", "tow"], is_locked: true },
+    Car { id: "A2", options: [], is_locked: false },
+  ]
+}
+
+test "a mistake in a row is reported with its line" {
+  (row, message) = each(
+    (",tow,", "the car has no id"),
+    ("B\u{1b},,", "the car's id has a control character"),
+    ("a,,", "`a` is listed twice"),
+    ("B,sunrof,", "`sunrof` isn't in the line's `options:`"),
+    ("B,,maybe", "locked has to be yes, no or blank, not `maybe`"),
+  )
+  expect mistake_in("car,options,locked\nA,,\n{row}\n") == Mistake { line_number: 3, message }
+}
+
+test "a file needs its columns, whole rows and a car" {
+  expect mistake_in("car,options,lockd\nA,,yes")?.message
+    == "the first row has no column named `locked`"
+  expect mistake_in("car,options,locked\nA,tow,sunroof,yes")?.line_number == 2
+  expect mistake_in("car,options,locked\n")?.message == "there are no cars"
+  expect mistake_in("") is not none
+}
