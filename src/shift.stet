@@ -1,0 +1,53 @@
+// A shift, and the work that it asks of each station.
+import ./cars { Car }
+import ./line { Line, Post, Task }
+
+// There's a post for each of the line's relief workers. One who has none answers no calls.
+pub data Shift { line: Line, cars: List<Car>, posts: List<Post?> }
+
+// One of a station's tasks, on the car in one slot of the sequence.
+pub data Job { slot: Size, task: Size }
+
+pub fn requires(car: Car, task: Task) -> Bool {
+  claim result
+    == ((every option in task.needs { car.options.has(option) })
+      and (every option in car.options { not task.excludes.has(option) }))
+
+  task.needs.all(option => car.options.has(option))
+    and not task.excludes.any(option => car.options.has(option))
+}
+
+// Returns a station's jobs in the order that they're begun: by car, and then as listed.
+pub fn jobs(cars: [Car], tasks: [Task]) -> List<Job> {
+  // Each car is down for each task that it requires exactly once, and for nothing else.
+  claim every job: Job {
+    result.count_of(job) == if is_required(cars, tasks, job) { 1 } else { 0 }
+  }
+
+  var found = List<Job>()
+  for slot, car in cars {
+    invariant every job: Job {
+      found.count_of(job) == if job.slot < slot and is_required(cars, tasks, job) { 1 } else { 0 }
+    }
+
+    for index, task in tasks {
+      invariant every job: Job {
+        found.count_of(job)
+          == if (job.slot < slot or (job.slot == slot and job.task < index))
+              and is_required(cars, tasks, job) {
+                1
+              } else {
+                0
+              }
+      }
+
+      if requires(car, task) { found.push(Job { slot, task: index }) }
+    }
+  }
+
+  found
+}
+
+spec fn is_required(cars: [Car], tasks: [Task], job: Job) -> Bool {
+  job.slot < cars.size and job.task < tasks.size and requires(cars[job.slot], tasks[job.task])
+}
