@@ -21,10 +21,14 @@ pub data Task { name: Text, standard_ms: TaskMs, needs: List<Text>, excludes: Li
 // them on a whole millisecond.
 pub data Station { name: Text, start: Int, end: Int, pace: Pace, tasks: List<Task> }
 
+pub fn Station.middle(self) -> Int { (@start + @end) / 2 }
+
 pub data Relief { name: Text, pace: Pace }
 
-// A relief worker stands at the station `at`, and answers calls from `first` to `last`.
+// A relief worker stands halfway along the station `at`, and answers calls from `first` to `last`.
 pub data Post { at: Size, first: Size, last: Size } where first <= at <= last
+
+pub fn Post.covers(self, station: Size) -> Bool { @first <= station <= @last }
 
 pub data Line {
   cycle_ms: Int,  // how often a car arrives while the line is moving

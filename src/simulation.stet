@@ -1,5 +1,6 @@
 // Steps a shift from one event to the next: someone meets a car or finishes a task, or an
 // unfinished car reaches the end of a station.
+import ./line { conveyor_pace }
 import ./luck { Luck }
 import ./motion { Conveyor }
 import ./person { Person, Visit, never_ms }
@@ -8,11 +9,14 @@ import ./shift { Job, Shift, jobs }
 // If several stations hold the line at once, the stop is put down to the last to let it go.
 pub data Stop { station: Size, slot: Size, at: Int, ms: Int }
 
-// A job that was done. People are numbered by station.
+// A worker's call for help with one car.
+pub data Call { station: Size, slot: Size }
+
+// A job that was done. The stations' workers are numbered first, and then the relief workers.
 pub data Work { person: Size, station: Size, job: Job, began: Int, ended: Int }
 
 // What happened in one run, in order.
-pub data Run { stops: List<Stop> = [], log: List<Work> = [] }
+pub data Run { stops: List<Stop> = [], calls: List<Call> = [], log: List<Work> = [] }
 
 pub fn Run.stopped_ms(self) -> Int { @stops.sum(stop => stop.ms) }
 
@@ -29,13 +33,20 @@ pub fn Simulator.new(shift: Shift, seed: Int) -> Simulator {
 
 pub fn Simulator.run(self, number: Int, keeps_log: Bool = false) -> Run {
   line = @shift.line
+  var people = line.stations.map(station => Person(station.pace, station.start))
+  for index, relief in line.relief {
+    // One who has no post is never sent for, so her place doesn't matter.
+    home = if @shift.posts[index] is some(post) { line.stations[post.at].middle() } else { 0 }
+    people.push(Person(relief.pace, home))
+  }
+
   var floor = Floor {
     shift: @shift,
     jobs: @jobs,
     luck: @shift.cars.map(car => Luck(@seed, number, car.id)),
     keeps_log,
     conveyor: Conveyor { cycle_ms: line.cycle_ms },
-    people: line.stations.map(station => Person(station.pace, station.start)),
+    people,
     jobs_begun: List.filled(line.stations.size, 0),
   }
 
@@ -43,6 +54,9 @@ pub fn Simulator.run(self, number: Int, keeps_log: Bool = false) -> Run {
   while floor.pass_to_next_event() { floor.act() }
   take floor.run
 }
+
+// A call stays open until every task on its car has been begun.
+data OpenCall { visit: Visit, helper: Size? = none }
 
 // The state of the shop floor during a run.
 type Floor {
@@ -52,7 +66,8 @@ type Floor {
   keeps_log: Bool,
   conveyor: Conveyor,
   people: List<Person>,
-  jobs_begun: List<Int>,  // for each station
+  jobs_begun: List<Int>,            // for each station
+  open_calls: List<OpenCall> = [],  // oldest first
   run: Run = Run {},
 }
 
@@ -72,11 +87,20 @@ fn Floor.act(edit self) {
     if @people[person].activity is :working(_) { @move_on(person) }
     if @people[person].due == @conveyor.now { @begin_job(person) }
   }
+
+  @answer_calls()
 }
 
-// Sends someone who has nothing in hand to her next job.
+// Sends someone who has nothing in hand to her next job. A relief worker stays only with the car
+// that she was called to.
 fn Floor.move_on(edit self, person: Size) {
-  match @next_visit(person) {
+  next = if person < @shift.line.stations.size {
+    @next_visit(person)
+  } else {
+    @open_calls.first_where(call => call.helper == person)?.visit
+  }
+
+  match next {
     some(visit) => @people[person].go_to(visit, @conveyor)
     none => @people[person].go_home(@conveyor)
   }
@@ -84,7 +108,9 @@ fn Floor.move_on(edit self, person: Size) {
 
 // Gives someone who has reached her car the first job that's waiting there.
 fn Floor.begin_job(edit self, person: Size) {
-  station = (@people[person].visit() else panic("an idle person is never due")).station
+  visit = @people[person].visit() else panic("an idle person is never due")
+  is_behind = person == visit.station and @is_behind(visit)
+  station = visit.station
   job = @waiting_jobs(station)[0]
   @jobs_begun[station] += 1
 
@@ -94,6 +120,61 @@ fn Floor.begin_job(edit self, person: Size) {
   if @keeps_log {
     @run.log.push(Work { person, station, job, began: @conveyor.now, ended: @conveyor.now + ms })
   }
+
+  if @waiting_jobs(station).first()?.slot != job.slot {
+    @close_call(visit)
+  } else if is_behind {
+    @open_call(visit)
+  }
+}
+
+// Whether a car's waiting jobs would carry one person too far. A worker goes by the standard times,
+// since she can't know her luck.
+fn Floor.is_behind(self, visit: Visit) -> Bool {
+  station = @shift.line.stations[visit.station]
+  var finish = @conveyor.place_of(visit.slot)
+  for job in @waiting_jobs(visit.station) {
+    if job.slot != visit.slot { break }
+    finish += station.tasks[job.task].standard_ms * conveyor_pace
+  }
+
+  finish > station.end - @shift.line.margin
+}
+
+fn Floor.open_call(edit self, visit: Visit) {
+  if @open_calls.any(call => call.visit == visit) { return }
+  @open_calls.push(OpenCall { visit })
+  @run.calls.push(Call { station: visit.station, slot: visit.slot })
+}
+
+// A relief worker who is still on her way turns back, as there's nothing left for her to take.
+fn Floor.close_call(edit self, visit: Visit) {
+  index = @open_calls.find_where(call => call.visit == visit) else return
+  helper = @open_calls.remove(index).helper else return
+  if @people[helper].activity is :meeting(_) { @people[helper].go_home(@conveyor) }
+}
+
+fn Floor.answer_calls(edit self) {
+  for index in 0..@open_calls.size {
+    call = @open_calls[index]
+    if call.helper is not none { continue }
+    helper = @nearest_free_relief(call.visit) else continue
+    @open_calls[index].helper = helper
+    @people[helper].go_to(call.visit, @conveyor)
+  }
+}
+
+fn Floor.nearest_free_relief(self, visit: Visit) -> Size? {
+  var nearest: Size? = none, soonest = never_ms
+  for index, post in @shift.posts {
+    person = @shift.line.stations.size + index
+    if post is some(zone) and zone.covers(visit.station) and @people[person].activity is :idle {
+      arrival = @people[person].arrival(visit, @conveyor)
+      if arrival < soonest { (nearest, soonest) = (person, arrival) }
+    }
+  }
+
+  nearest
 }
 
 // The unfinished car that's nearest to the end of its station. Ties go to the station upstream.

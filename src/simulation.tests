@@ -47,3 +47,51 @@ test "two stations that hold the line together make one stop, put down to the sl
 test "a shift with no work has no stops" {
   expect run_of("station Empty: length 6 m, walk 1 m/s", "SP") == Run {}
 }
+
+test "a worker calls when she sees that she won't finish, even if nobody can come" {
+  run = run_of("{roof}\nrelief Ana: walk 1.1 m/s", "SSSP")
+  expect run.calls == [Call { station: 0, slot: 2 }]
+  expect run.stopped_ms() == 10_000
+}
+
+test "a relief worker walks to the car and takes a task, and the line keeps moving" {
+  run = run_of("{roof}\nrelief Ana: walk 1.4 m/s, at Roof", "SSSP")
+  expect run.stops.is_empty()
+
+  // The car is 3 m into the station and Ana is at 4.5 m, so they meet after a second.
+  expect run.log.filter(work => work.person == 1) == [
+    Work { person: 1, station: 0, job: Job { slot: 2, task: 1 }, began: 151_000, ended: 181_000 },
+  ]
+}
+
+test "a relief worker who is too far away, or doesn't cover the station, is no help" {
+  far = "station Far: length 100 m, walk 1 m/s"
+  relief = each("walk 1 m/s, at Far, from Roof", "walk 9 m/s, at Far")
+  expect run_of("{roof}\n{far}\nrelief Ana: {relief}", "SSSP") == run_of(roof, "SSSP")
+}
+
+// The cars SP make both of these call after a minute.
+const two_calls = """
+  station A: length 6 m, walk 1.1 m/s
+    task One: time 50 s, without sunroof
+    task Two: time 20 s, without sunroof
+  station B: length 6 m, walk 1.1 m/s
+    task One: time 50 s, with sunroof
+    task Two: time 20 s, with sunroof
+  """
+
+fn relief_work(run: Run) -> List<(Int, Int, Int)> {
+  run.log
+    .filter(work => work.person >= 2)
+    .map(work => (Int(work.person), Int(work.station), work.began))
+}
+
+test "two calls at once are answered in turn, with a walk between them" {
+  run = run_of("{two_calls}\nrelief Ana: walk 1.1 m/s, at A, to B", "SP")
+  expect relief_work(run) == [(2, 0, 62_500), (2, 1, 88_500)]
+}
+
+test "each call goes to the free relief worker who can get there first" {
+  relief = "relief Ana: walk 1.1 m/s, at B, from A\nrelief Beto: walk 1.1 m/s, at A, to B"
+  expect relief_work(run_of("{two_calls}\n{relief}", "SP")) == [(2, 1, 62_500), (3, 0, 62_500)]
+}
