@@ -1,4 +1,5 @@
 // Small shifts for the tests.
+import random
 import ./cars
 import ./line_file
 import ./shift { Shift }
@@ -34,3 +35,32 @@ pub const roof = """
     task Headliner: time 40 s
     task Frame: time 30 s, with sunroof
   """
+
+// A short, crowded shift with a car each second. Its round numbers make many things happen at the
+// same moment, unless it has variation.
+pub fn random_shift(seed: Int) -> Shift {
+  var rng = random.new(seed)
+  var line = "line: cycle 1 s, spacing 1 m, variation {rng.below(2) * 30}%, "
+  line.add("margin 0.{rng.below(3)} m\noptions: sunroof\n")
+
+  station_count = rng.between(1, 4)
+  conditions = ["", "", "with sunroof", "with sunroof", "without sunroof"]
+  for station in 0..station_count {
+    line.add("station S{station}: length 1.{rng.below(3) * 4} m, walk {rng.between(2, 9)} m/s\n")
+    for task in 0..rng.below(8) {
+      line.add("task T{task}: time 0.{rng.between(1, 5)} s, {conditions[rng.below(5)]}\n")
+    }
+  }
+
+  for relief in 0..rng.below(4) {
+    at = rng.below(station_count)
+    post = "at S{at}, from S{rng.between(0, at)}, to S{rng.between(at, station_count - 1)}"
+    line.add(
+      "relief R{relief}: walk {rng.between(2, 9)} m/s, {if rng.chance(0.8) { post } else { "" }}\n"
+    )
+  }
+
+  var sequence = ""
+  for _ in 0..rng.between(1, 12) { sequence.push_char(Char("SSPPsp"[rng.below(6)])) }
+  read_shift(line, cars_csv(sequence))
+}

@@ -1,0 +1,191 @@
+// A slow model of a run, which moves every car and person a millisecond at a time. It shares only
+// the shift and the drawn task times with the simulation.
+import ./fixtures { random_shift, roof, shift_of }
+import ./luck { Luck }
+import ./shift { Job, Shift }
+import ./simulation { Call, Run, Simulator, Stop, Work }
+
+// `car` is the car that she's working on or heading for.
+data Hand { place: Int, home: Int, pace: Int, car: Call? = none, work_left: Int = 0 }
+
+data Model {
+  shift: Shift,
+  seed: Int,
+  car_places: List<Int>,
+  hands: List<Hand> = [],
+  waiting: List<List<Job>> = [],
+  now: Int = 0,
+  is_moving: Bool = true,
+  run: Run = Run {},
+}
+
+fn new_model(shift: Shift, seed: Int) -> Model {
+  car_places = List.filled_by(shift.cars.size, slot => -slot * shift.line.cycle_ms * 1000)
+  var model = Model { shift, seed, car_places }
+  for station in shift.line.stations {
+    model.hands.push(Hand { place: station.start, home: station.start, pace: station.pace })
+    var jobs = List<Job>()
+    for slot, car in shift.cars {
+      for index, task in station.tasks {
+        is_skipped = if car.options.is_empty() {
+          task.needs.size > 0
+        } else {
+          task.excludes.size > 0
+        }
+
+        if not is_skipped { jobs.push(Job { slot, task: index }) }
+      }
+    }
+
+    model.waiting.push(jobs)
+  }
+
+  for index, relief in shift.line.relief {
+    station = shift.line.stations[shift.posts[index]?.at else 0]
+    home = (station.start + station.end) / 2
+    model.hands.push(Hand { place: home, home, pace: relief.pace })
+  }
+
+  model
+}
+
+fn Model.has_waiting_task(self, car: Call) -> Bool {
+  @waiting[car.station].first()?.slot == car.slot
+}
+
+fn Model.is_at_car(self, place: Int, car: Call, car_place: Int) -> Bool {
+  place == car_place and place >= @shift.line.stations[car.station].start
+}
+
+fn Model.step_toward(self, place: Int, pace: Int, car: Call, car_place: Int) -> Int {
+  max(car_place, @shift.line.stations[car.station].start).clamp(place - pace, place + pace)
+}
+
+fn Model.choose_work(edit self, person: Size) {
+  if person < @waiting.size {
+    @hands[person].car =
+      @waiting[person].first().map(job => Call { station: person, slot: job.slot })
+  } else if @hands[person].car is some(called) and not @has_waiting_task(called) {
+    @hands[person].car = none
+  }
+
+  car = @hands[person].car else return
+  place = @hands[person].place
+  if not @is_at_car(place, car, @car_places[car.slot]) { return }
+
+  station = @shift.line.stations[car.station]
+  on_this_car = @waiting[car.station].filter(job => job.slot == car.slot)
+  finish = place + on_this_car.sum(job => station.tasks[job.task].standard_ms * 1000)
+  if person == car.station and on_this_car.size > 1 and finish + @shift.line.margin > station.end {
+    @run.calls.push_unique(car)
+  }
+
+  job = @waiting[car.station].remove(0)
+  ms = Luck(@seed, 1, @shift.cars[car.slot].id)
+    .task_ms(car.station, job.task, station.tasks[job.task].standard_ms, @shift.line.variation)
+  @hands[person].work_left = ms
+  @run.log.push(Work { person, station: car.station, job, began: @now, ended: @now + ms })
+}
+
+fn Model.steps_to(self, hand: Hand, car: Call) -> Int {
+  var place = hand.place, car_place = @car_places[car.slot], steps = 0
+  while not @is_at_car(place, car, car_place) {
+    if @is_moving { car_place += 1000 }
+    place = @step_toward(place, hand.pace, car, car_place)
+    steps += 1
+  }
+
+  steps
+}
+
+fn Model.send_relief(edit self, call: Call) {
+  if not @has_waiting_task(call) or @hands[@waiting.size..].any(hand => hand.car == call) { return }
+
+  var free = List<(Int, Int)>()
+  for index, post in @shift.posts {
+    person = @waiting.size + index
+    if post is some(zone)
+        and zone.first <= call.station <= zone.last
+        and @hands[person].car is none {
+      free.push((@steps_to(@hands[person], call), person))
+    }
+  }
+
+  if free.min() is some((_, nearest)) { @hands[nearest].car = call }
+}
+
+fn Model.car_at_boundary(self) -> Call? {
+  for index, station in @shift.line.stations {
+    car = Call { station: index, slot: @car_places.find(station.end) else continue }
+    if @has_waiting_task(car) or @hands.any(hand => hand.car == car and hand.work_left > 0) {
+      return car
+    }
+  }
+
+  none
+}
+
+fn Model.tick(edit self) {
+  // This repeats, since a relief worker who is sent for may be standing right beside the car.
+  loop {
+    for person in 0..@hands.size {
+      if @hands[person].work_left == 0 { @choose_work(person) }
+    }
+
+    before = @hands
+    for index in 0..@run.calls.size { @send_relief(@run.calls[index]) }
+    if @hands == before { break }
+  }
+
+  held = @car_at_boundary()
+  if held is some(car) {
+    at = if @is_moving { @now } else { @run.stops.remove(@run.stops.size - 1).at }
+    @run.stops.push(Stop { station: car.station, slot: car.slot, at, ms: @now + 1 - at })
+  } else {
+    for edit place in @car_places { place += 1000 }
+  }
+
+  @is_moving = held is none
+  @now += 1
+  for person in 0..@hands.size {
+    hand = @hands[person]
+    @hands[person].work_left = max(hand.work_left - 1, 0)
+    @hands[person].place = match hand.car {
+      some(car) => @step_toward(hand.place, hand.pace, car, @car_places[car.slot])
+      none => hand.home.clamp(hand.place - hand.pace, hand.place + hand.pace)
+    }
+  }
+}
+
+fn modeled_run(shift: Shift, seed: Int) -> Run {
+  var model = new_model(shift, seed)
+  while model.waiting.any(jobs => jobs.size > 0) or model.hands.any(hand => hand.work_left > 0) {
+    model.tick()
+  }
+
+  model.run
+}
+
+test "every job, call and stop matches the model to the millisecond" (seed: Int) {
+  shift = random_shift(seed)
+  expect Simulator(shift, seed).run(1, keeps_log: true) == modeled_run(shift, seed)
+}
+
+test "random shifts often have stops and relief work" {
+  var with_stops = 0, with_relief = 0
+  for seed in 0..100 {
+    shift = random_shift(seed)
+    run = Simulator(shift, seed).run(1, keeps_log: true)
+    with_stops += Int(run.stops.size > 0)
+    with_relief += Int(run.log.any(work => work.person != work.station))
+  }
+
+  expect with_stops > 30 and with_relief > 20
+}
+
+test "a relief worker who is already beside the car begins at once" {
+  shift = shift_of("{roof.replace("9 m", "12 m")}\nrelief Ana: walk 1 m/s, at Roof", "SSSSS")
+  run = Simulator(shift, 1).run(1, keeps_log: true)
+  expect run.log.last_items(2).map(work => work.began) == [300_000, 300_000]
+  expect run == modeled_run(shift, 1)
+}
