@@ -12,6 +12,7 @@ pub type Pace = Int where it > conveyor_pace
 
 // How far a task's time may be from its standard, either way, in thousandths of a percent.
 pub type Variation = Int where 0 <= it <= 90_000
+pub const hundred_percent = 100_000
 
 pub type TaskMs = Int where 100 <= it <= 3_600_000
 

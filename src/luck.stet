@@ -1,9 +1,7 @@
 // The seeded variation in task times.
 import fnv
 import random
-import ./line { TaskMs, Variation }
-
-const hundred_percent = 100_000
+import ./line { TaskMs, Variation, hundred_percent }
 
 // What one car meets with in one run. It follows the car's id, and not its slot or who works on it,
 // so no swap or relief post can make a task go faster, and plans are compared on the same luck.

@@ -5,6 +5,11 @@ import ./line { Line, Post, Task }
 // There's a post for each of the line's relief workers. One who has none answers no calls.
 pub data Shift { line: Line, cars: List<Car>, posts: List<Post?> }
 
+// Where a relief worker waits. One who has no post is never sent for, so her place doesn't matter.
+pub fn Shift.relief_home(self, relief: Size) -> Int {
+  if @posts[relief] is some(post) { @line.stations[post.at].middle() } else { 0 }
+}
+
 // One of a station's tasks, on the car in one slot of the sequence.
 pub data Job { slot: Size, task: Size }
 

@@ -34,11 +34,7 @@ pub fn Simulator.new(shift: Shift, seed: Int) -> Simulator {
 pub fn Simulator.run(self, number: Int, keeps_log: Bool = false) -> Run {
   line = @shift.line
   var people = line.stations.map(station => Person(station.pace, station.start))
-  for index, relief in line.relief {
-    // One who has no post is never sent for, so her place doesn't matter.
-    home = if @shift.posts[index] is some(post) { line.stations[post.at].middle() } else { 0 }
-    people.push(Person(relief.pace, home))
-  }
+  for index, relief in line.relief { people.push(Person(relief.pace, @shift.relief_home(index))) }
 
   var floor = Floor {
     shift: @shift,

@@ -1,0 +1,59 @@
+// Checks a finished run against the rules of the shop floor, using only its log and its stops.
+import ./history { History }
+import ./line { hundred_percent }
+import ./shift { Job, Shift, jobs }
+import ./simulation { Run, Work }
+
+pub type Violation =
+  | task_missed_or_repeated
+  | worked_too_fast
+  | worked_outside_station
+  | no_time_to_walk
+
+pub fn find_violation(shift: Shift, run: Run) -> Violation? {
+  if not does_each_job_once(shift, run.log) { return :task_missed_or_repeated }
+
+  history = History(shift.line.cycle_ms, run.stops)
+  var sightings = first_sightings(shift)
+  for work in run.log {
+    if is_too_fast(shift, work) { return :worked_too_fast }
+
+    station = shift.line.stations[work.station]
+    from = history.place_of(work.job.slot, work.began)
+    to = history.place_of(work.job.slot, work.ended)
+    if from < station.start or to > station.end { return :worked_outside_station }
+
+    // This also rules out two jobs at once, which would leave her less than no time.
+    edit seen = sightings[work.person]
+    walk_ms = (from - seen.place).abs().ceil_div(seen.pace)
+    if work.began < seen.at + walk_ms { return :no_time_to_walk }
+    seen = Sighting { pace: seen.pace, place: to, at: work.ended }
+  }
+
+  none
+}
+
+fn does_each_job_once(shift: Shift, log: [Work]) -> Bool {
+  var done = List.filled(shift.line.stations.size, List<Job>())
+  for work in log { done[work.station].push(work.job) }
+  done == shift.line.stations.map(station => jobs(shift.cars, station.tasks))
+}
+
+fn is_too_fast(shift: Shift, work: Work) -> Bool {
+  standard_ms = shift.line.stations[work.station].tasks[work.job.task].standard_ms
+  (work.ended - work.began) * hundred_percent
+    < standard_ms * (hundred_percent - shift.line.variation)
+}
+
+// Where someone was when she was last known to be free.
+data Sighting { pace: Int, place: Int, at: Int = 0 }
+
+fn first_sightings(shift: Shift) -> List<Sighting> {
+  var sightings =
+    shift.line.stations.map(station => Sighting { pace: station.pace, place: station.start })
+  for index, relief in shift.line.relief {
+    sightings.push(Sighting { pace: relief.pace, place: shift.relief_home(index) })
+  }
+
+  sightings
+}

@@ -1,0 +1,36 @@
+import ./fixtures { random_shift, roof, shift_of }
+import ./simulation { Simulator }
+
+test "a simulated run keeps the rules" (seed: Int) {
+  shift = random_shift(seed)
+  expect find_violation(shift, Simulator(shift, seed).run(1, keeps_log: true)) is none
+}
+
+// Audits a run after tampering with it. Its sixth and last job is Ana's, if she has a post.
+fn audit_after(post: Str, tamper: fn(edit Run)) -> Violation? {
+  shift = shift_of("{roof}\nrelief Ana: walk 1.4 m/s, {post}", "SSS")
+  var run = Simulator(shift, 1).run(1, keeps_log: true)
+  tamper(edit run)
+  find_violation(shift, run)
+}
+
+fn Work.move_by(edit self, ms: Int) {
+  @began += ms
+  @ended += ms
+}
+
+test "a task that's missed, repeated or rushed is caught" {
+  expect audit_after("", (edit run) => run.log.truncate(5)) == :task_missed_or_repeated
+  expect audit_after("", (edit run) => run.log.push(run.log[5])) == :task_missed_or_repeated
+  expect audit_after("", (edit run) => { run.log[0].ended -= 1 }) == :worked_too_fast
+}
+
+test "work beyond either end of a station is caught" {
+  expect audit_after("", (edit run) => run.log[0].move_by(-1)) == :worked_outside_station
+  expect audit_after("", (edit run) => { run.stops[0].ms -= 1 }) == :worked_outside_station
+}
+
+test "arriving a millisecond too soon, or doing two jobs at once, is caught" {
+  expect audit_after("at Roof", (edit run) => { run.log[4].person = 1 }) == :no_time_to_walk
+  expect audit_after("", (edit run) => run.log[2].move_by(-1)) == :no_time_to_walk
+}
