@@ -15,13 +15,15 @@ pub data Call { station: Size, slot: Size }
 // A job that was done. The stations' workers are numbered first, and then the relief workers.
 pub data Work { person: Size, station: Size, job: Job, began: Int, ended: Int }
 
+pub fn Work.is_relief(self) -> Bool { @person != @station }
+
 // What happened in one run, in order.
 pub data Run { stops: List<Stop> = [], calls: List<Call> = [], log: List<Work> = [] }
 
 pub fn Run.stopped_ms(self) -> Int { @stops.sum(stop => stop.ms) }
 
 // A shift with each station's jobs worked out, ready for any number of runs.
-pub type Simulator { shift: read Shift, seed: Int, jobs: List<List<Job>> }
+pub type Simulator { pub readonly shift: read Shift, seed: Int, jobs: List<List<Job>> }
 
 pub fn Simulator.new(shift: Shift, seed: Int) -> Simulator {
   Simulator {

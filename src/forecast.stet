@@ -1,0 +1,97 @@
+// Adds up many runs of a shift.
+import parallel
+import ./audit
+import ./shift { Shift }
+import ./simulation { Run, Simulator }
+
+pub type RunCount = Int where 1 <= it <= 1000
+
+// A forecast uses the runs that are numbered from 1 to `runs`.
+pub data Sampling { seed: Int, runs: RunCount }
+
+pub data StationTotals { calls: Int = 0, cars_helped: Int = 0, stops: Int = 0, stopped_ms: Int = 0 }
+pub data ReliefTotals { tasks: Int = 0, worked_ms: Int = 0 }
+
+// The stops that one car caused at one station. It causes at most one in each run.
+pub data Hotspot {
+  station: Size,
+  slot: Size,
+  stops: Int = 0,
+  stopped_ms: Int = 0,
+  sum_of_times: Int = 0,
+}
+
+// Its totals are over all of the runs.
+pub data Forecast {
+  sampling: Sampling,
+  stations: List<StationTotals>,
+  relief: List<ReliefTotals>,
+  hotspots: Map<(Size, Size), Hotspot> = Map(),
+  stopped_ms_by_run: List<Int> = [],
+}
+
+// Every run that the supervisor is told about comes from here.
+pub fn audited_run(simulator: Simulator, number: Int) -> Run {
+  claim audit.find_violation(simulator.shift, result) is none
+
+  run = simulator.run(number, keeps_log: true)
+  if audit.find_violation(simulator.shift, run) is some(violation) {
+    panic("run {number} broke a rule: {violation.name}")
+  }
+
+  run
+}
+
+pub fn Forecast.new(shift: Shift, sampling: Sampling) -> Forecast {
+  simulator = Simulator(shift, sampling.seed)
+  runs = parallel.filled_by(sampling.runs, index => {
+    // Whole logs would take too much memory, so only the relief workers' part is kept.
+    run = audited_run(simulator, index + 1)
+    Run { stops: run.stops, calls: run.calls, log: run.log.filter(work => work.is_relief()) }
+  })
+
+  var forecast = Forecast {
+    sampling,
+    stations: List.filled(shift.line.stations.size, StationTotals {}),
+    relief: List.filled(shift.line.relief.size, ReliefTotals {}),
+  }
+
+  for run in runs { forecast.add(run) }
+  forecast
+}
+
+fn Forecast.add(edit self, run: Run) {
+  @stopped_ms_by_run.push(run.stopped_ms())
+  for call in run.calls { @stations[call.station].calls += 1 }
+
+  for stop in run.stops {
+    (station, slot) = (stop.station, stop.slot)
+    @stations[station].stops += 1
+    @stations[station].stopped_ms += stop.ms
+
+    edit hotspot = @hotspots.get_or_insert((station, slot), Hotspot { station, slot })
+    hotspot.stops += 1
+    hotspot.stopped_ms += stop.ms
+    hotspot.sum_of_times += stop.at
+  }
+
+  var helped = Set<(Size, Size)>()
+  for work in run.log {
+    if helped.add((work.station, work.job.slot)) { @stations[work.station].cars_helped += 1 }
+    edit relief = @relief[work.person - @stations.size]
+    relief.tasks += 1
+    relief.worked_ms += work.ended - work.began
+  }
+}
+
+pub fn Forecast.stops(self) -> Int { @stations.sum(station => station.stops) }
+pub fn Forecast.stopped_ms(self) -> Int { @stopped_ms_by_run.sum() }
+
+// The stopped time that nine runs in ten don't exceed.
+pub fn Forecast.bad_day_ms(self) -> Int {
+  @stopped_ms_by_run.sorted()[(@sampling.runs * 9).ceil_div(10) - 1]
+}
+
+pub fn Forecast.costliest_first(self) -> List<Hotspot> {
+  @hotspots.values().sorted_by(hotspot => (-hotspot.stopped_ms, hotspot.slot, hotspot.station))
+}

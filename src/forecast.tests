@@ -1,0 +1,34 @@
+import ./fixtures { roof, shift_of }
+
+const ten_runs = Sampling { seed: 1, runs: 10 }
+
+test "stops are added up by station and by car" {
+  forecast = Forecast(shift_of(roof, "SSSS"), ten_runs)
+  expect forecast.stations == [StationTotals { calls: 20, stops: 20, stopped_ms: 250_000 }]
+  expect forecast.costliest_first() == [
+    Hotspot { station: 0, slot: 3, stops: 10, stopped_ms: 150_000, sum_of_times: 2_800_000 },
+    Hotspot { station: 0, slot: 2, stops: 10, stopped_ms: 100_000, sum_of_times: 2_100_000 },
+  ]
+}
+
+test "a car counts as helped once, however many tasks the relief worker takes" {
+  entries = """
+    station A: length 6 m, walk 1 m/s
+      task One: time 50 s
+      task Two: time 10 s
+      task Three: time 10 s
+    relief Ana: walk 1 m/s
+    relief Beto: walk 1 m/s, at A
+    """
+  forecast = Forecast(shift_of(entries, "P"), ten_runs)
+  expect forecast.stations == [StationTotals { calls: 10, cars_helped: 10 }]
+  expect forecast.relief == [ReliefTotals {}, ReliefTotals { tasks: 20, worked_ms: 200_000 }]
+}
+
+test "runs differ, the seed decides how, and a bad day is the ninth of ten" {
+  shift = shift_of(roof, "SSSS", variation: 20)
+  forecast = Forecast(shift, ten_runs)
+  expect forecast == Forecast(shift, ten_runs)
+  expect forecast.stopped_ms() != Forecast(shift, Sampling { seed: 2, runs: 10 }).stopped_ms()
+  expect forecast.stopped_ms_by_run.count(ms => ms > forecast.bad_day_ms()) == 1
+}
