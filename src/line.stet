@@ -24,6 +24,10 @@ pub data Station { name: Text, start: Int, end: Int, pace: Pace, tasks: List<Tas
 
 pub fn Station.middle(self) -> Int { (@start + @end) / 2 }
 
+pub fn Station.has_task_for(self, option: Str) -> Bool {
+  @tasks.any(task => task.needs.has(option))
+}
+
 pub data Relief { name: Text, pace: Pace }
 
 // A relief worker stands halfway along the station `at`, and answers calls from `first` to `last`.

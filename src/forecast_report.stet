@@ -1,0 +1,108 @@
+// What `keepup forecast` prints.
+import unicode { format_table }
+import ./forecast { Forecast, Hotspot }
+import ./shift { Shift, jobs }
+import ./wording { chance, clock, mean, mean_time }
+
+const hotspots_shown = 10
+const cars_in_pattern = 5
+
+pub fn heading(shift: Shift, forecast: Forecast) -> Text {
+  cars = shift.cars.size.with_noun("car", "cars")
+  runs = forecast.sampling.runs.with_noun("run", "runs")
+  "{cars}, one every {mean_time(shift.line.cycle_ms)}. "
+    + "Figures are for one shift, averaged over {runs} with seed {forecast.sampling.seed}.\n"
+}
+
+pub fn text(shift: Shift, forecast: Forecast) -> Text {
+  var sections: List<Text> = [
+    heading(shift, forecast),
+    summary(forecast),
+    stations(shift, forecast),
+  ]
+  if not shift.posts.is_empty() { sections.push(relief(shift, forecast)) }
+  if forecast.stops() > 0 {
+    sections.push("Costliest stops\n{hotspots(shift, forecast)}")
+  }
+
+  sections.join("\n")
+}
+
+fn summary(forecast: Forecast) -> Text {
+  if forecast.stops() == 0 { return "The line didn't stop in any run.\n" }
+  runs = forecast.sampling.runs
+  "Expect {mean(forecast.stops(), runs)} line stops, losing {mean_time(forecast.stopped_ms(), runs)}. "
+    + "Nine runs in ten lose at most {mean_time(forecast.bad_day_ms())}.\n"
+}
+
+fn stations(shift: Shift, forecast: Forecast) -> Text {
+  runs = forecast.sampling.runs
+  var rows: List<List<Text>> = [
+    ["Station", "Work per car", "Calls", "Helped", "Stops", "Time lost"],
+  ]
+  for index, station in shift.line.stations {
+    totals = forecast.stations[index]
+    work_ms = jobs(shift.cars, station.tasks).sum(job => Int(station.tasks[job.task].standard_ms))
+    rows.push([
+      station.name,
+      mean_time(work_ms, shift.cars.size),
+      mean(totals.calls, runs),
+      mean(totals.cars_helped, runs),
+      mean(totals.stops, runs),
+      mean_time(totals.stopped_ms, runs),
+    ])
+  }
+
+  format_table(rows, [:left, :right, :right, :right, :right, :right])
+}
+
+pub fn relief(shift: Shift, forecast: Forecast) -> Text {
+  runs = forecast.sampling.runs
+  var rows: List<List<Text>> = [["Relief", "Post", "Tasks", "Working"]]
+  for index, totals in forecast.relief {
+    rows.push([
+      shift.line.relief[index].name,
+      wording.post(shift.line, shift.posts[index]),
+      mean(totals.tasks, runs),
+      mean_time(totals.worked_ms, runs),
+    ])
+  }
+
+  format_table(rows, [:left, :left, :right, :right])
+}
+
+// The stops that lose the most time, in the order that they come.
+pub fn hotspots(shift: Shift, forecast: Forecast) -> Text {
+  costliest = forecast.costliest_first()
+  var rows: List<List<Text>> = [["When", "Station", "Slot", "Car", "Chance", "Lasts", "Pattern"]]
+  for hotspot in costliest.first_items(hotspots_shown)
+      .sorted_by(each => each.sum_of_times / each.stops) {
+    rows.push([
+      clock(hotspot.sum_of_times / hotspot.stops),
+      shift.line.stations[hotspot.station].name,
+      "{hotspot.slot + 1}",
+      shift.cars[hotspot.slot].id,
+      chance(hotspot.stops, forecast.sampling.runs),
+      mean_time(hotspot.stopped_ms, hotspot.stops),
+      pattern(shift, hotspot),
+    ])
+  }
+
+  table = format_table(rows, [:right, :left, :right, :left, :right, :right])
+  left_out = costliest.size - hotspots_shown
+  if left_out > 0 { "{table}and {left_out} more\n" } else { table }
+}
+
+// Names the option that the station has had the most of lately, out of those that the car has.
+fn pattern(shift: Shift, hotspot: Hotspot) -> Text {
+  so_far = shift.cars[..hotspot.slot + 1]
+  recent = so_far.last_items(cars_in_pattern)
+  station = shift.line.stations[hotspot.station]
+  options = shift.cars[hotspot.slot].options.filter(option => station.has_task_for(option))
+  option = options.max_by(name => recent.count(car => car.options.has(name))) else return "-"
+
+  streak = hotspot.slot - (so_far.find_last_where(car => not car.options.has(option)) else -1)
+  count = recent.count(car => car.options.has(option))
+  if streak < count { return "{option}, {count} of the last {recent.size}" }
+  if streak > 1 { "{option}, {streak} in a row" } else { option }
+}

@@ -1,0 +1,17 @@
+import ./fixtures { roof, shift_of }
+import ./forecast { Sampling }
+
+fn pattern_at_end(sequence: Str) -> Text {
+  pattern(shift_of(roof, sequence), Hotspot { station: 0, slot: sequence.size - 1 })
+}
+
+expect pattern_at_end("PSSSSSS") == "sunroof, 6 in a row"
+expect pattern_at_end("SSSPSS") == "sunroof, 4 of the last 5"
+expect pattern_at_end("PS") == "sunroof"
+expect pattern_at_end("SSP") == "-"
+
+test "a long list of stops says how many were left out" {
+  shift = shift_of(roof, "S".repeat(15))
+  listed = hotspots(shift, Forecast(shift, Sampling { seed: 1, runs: 1 }))
+  expect listed.lines().size == 12 and listed.ends_with("and 3 more\n")
+}

@@ -1,0 +1,73 @@
+// These tests run the real main on a simulated machine.
+import server/scenarios { CommandResult, run_command }
+import ./fixtures { cars_csv, roof }
+
+const line_text = """
+  line: cycle 60 s, spacing 6 m, variation 0%
+  options: sunroof
+  {roof}
+  """
+
+fn with_files(scene: fn()) {
+  scenarios.run(
+    main,
+    autostart: false,
+    files: [
+      ("line", line_text),
+      ("posted", "{line_text}\nrelief Ana: walk 1.4 m/s, at Roof"),
+      ("cars", cars_csv("sSSPPP")),
+      ("typo", "car,options,locked\nA,sunrof,\n"),
+    ],
+    scene,
+  )
+}
+
+fn printed(text: Str) -> CommandResult { CommandResult { stdout: "{text}\n" } }
+
+fn refused(message: Str) -> CommandResult {
+  CommandResult { exit_code: 2, stderr: "keepup: {message}\n" }
+}
+
+test "forecast names the car that stops the line" with scenarios {
+  expected = """
+    6 cars, one every 60.0 s. Figures are for one shift, averaged over 3 runs with seed 7.
+
+    Expect 1.0 line stops, losing 10.0 s. Nine runs in ten lose at most 10.0 s.
+
+    Station  Work per car  Calls  Helped  Stops  Time lost
+    Roof           55.0 s    1.0     0.0    1.0     10.0 s
+
+    Costliest stops
+    When  Station  Slot  Car  Chance   Lasts  Pattern
+    0h03  Roof        3  C3     100%  10.0 s  sunroof, 3 in a row
+    """
+  with_files(() => {
+    expect run_command("forecast line cars --runs 3 --seed 7") == printed(expected)
+  })
+}
+
+test "forecast counts a relief worker's help" with scenarios {
+  expected = """
+    6 cars, one every 60.0 s. Figures are for one shift, averaged over 100 runs with seed 1.
+
+    The line didn't stop in any run.
+
+    Station  Work per car  Calls  Helped  Stops  Time lost
+    Roof           55.0 s    1.0     1.0    0.0      0.0 s
+
+    Relief  Post     Tasks  Working
+    Ana     at Roof    1.0   30.0 s
+    """
+  with_files(() => {
+    expect run_command("forecast posted cars") == printed(expected)
+  })
+}
+
+test "bad input is refused, with the file and the line" with scenarios {
+  with_files(() => {
+    expect run_command("forecast line typo")
+      == refused("typo:2: `sunrof` isn't in the line's `options:`")
+    expect run_command("forecast gone cars") == refused("gone: no such file or folder")
+    expect run_command("forecast line cars --runs 0").exit_code == 2
+  })
+}
