@@ -5,9 +5,11 @@ import system
 import ./cars
 import ./forecast { Forecast, RunCount, Sampling }
 import ./forecast_report
-import ./input { Mistake }
+import ./input { Mistake, is_same_name }
 import ./line_file
 import ./shift { Shift }
+import ./simulation { Simulator }
+import ./trace_report
 
 // Predicts where an assembly line will stop. LINE describes the stations, their tasks and the
 // relief workers. CARS is the shift's sequence, as a CSV with the columns car, options and locked.
@@ -18,12 +20,19 @@ data Arguments {
 
 type Command =
   | forecast(line: cli.File, cars: cli.File, ForecastOptions)  // predict calls and line stops
+  | trace(line: cli.File, cars: cli.File, station: Text, TraceOptions)  // chart one worker's drift
 
 data ForecastOptions {
   runs: RunCount = 100,  // how many times to run the shift
 }
 
+data TraceOptions {
+  around: Text?,      // show only the cars near this one
+  run: RunCount = 1,  // which of the forecast's runs to show
+}
+
 Arguments is cli.Cli { command as "COMMAND" }
+TraceOptions is cli.Cli { around as "--around CAR" }
 
 // The reason that a command can't be carried out.
 type Refusal { message: Text }
@@ -45,6 +54,22 @@ fn read_shift(line: cli.File, sequence: cli.File) -> Shift {
   }
 }
 
+fn trace_station(shift: Shift, name: Str, options: TraceOptions, seed: Int) -> Text {
+  station = shift.line.stations.find_where(each => is_same_name(each.name, name))
+    else fail Refusal { message: "there's no station named `{name}`" }
+  around = options.around.map(id => {
+    shift.cars.find_where(car => is_same_name(car.id, id))
+      else fail Refusal { message: "there's no car `{id}` in the sequence" }
+  })
+
+  trace_report.text(
+    shift,
+    forecast.audited_run(Simulator(shift, seed), options.run),
+    station,
+    around,
+  )
+}
+
 fn report(arguments: Arguments) -> Text {
   seed = arguments.seed
   match arguments.command {
@@ -52,6 +77,8 @@ fn report(arguments: Arguments) -> Text {
       shift = read_shift(line, sequence)
       forecast_report.text(shift, Forecast(shift, Sampling { seed, runs: options.runs }))
     }
+    :trace(line, sequence, station, options) =>
+      trace_station(read_shift(line, sequence), station, options, seed)
   }
 }
 

@@ -1,5 +1,5 @@
 // These tests run the real main on a simulated machine.
-import server/scenarios { CommandResult, run_command }
+import server/scenarios { CommandResult, run_command, write_file }
 import ./fixtures { cars_csv, roof }
 
 const line_text = """
@@ -60,6 +60,37 @@ test "forecast counts a relief worker's help" with scenarios {
     """
   with_files(() => {
     expect run_command("forecast posted cars") == printed(expected)
+  })
+}
+
+test "trace charts the drift, the stop and the recovery" with scenarios {
+  expected = """
+    Where work is done along Roof
+    = the worker   + a relief worker   # both   X the line stops
+
+    When  Slot  Car  Options  |start                      end|
+    0h00     1  C1   sunroof  |========================      |
+    0h01     2  C2   sunroof  |     ======================== |
+    0h02     3  C3   sunroof  |          ====================X  calls, stop of 10.0 s
+    0h03     4  C4   -        |           ==============     |
+    0h04     5  C5   -        |      ==============          |
+    0h05     6  C6   -        | ==============               |
+    """
+  with_files(() => {
+    expect run_command("trace line cars roof") == printed(expected)
+    expect run_command("trace posted cars roof").stdout
+      .contains("|          ###########===      |  calls, Ana takes 1 task\n")
+  })
+}
+
+test "trace can show just the cars around one" with scenarios {
+  with_files(() => {
+    write_file("long", cars_csv("P".repeat(20)))
+    chart = run_command("trace line long Roof --around c10").stdout
+    expect ["C1 ", "C2 ", "C14", "C15"].map(id => chart.contains(id)) == [false, true, true, false]
+    expect run_command("trace line cars Doors") == refused("there's no station named `Doors`")
+    expect run_command("trace line cars Roof --around Z")
+      == refused("there's no car `Z` in the sequence")
   })
 }
 

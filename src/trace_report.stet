@@ -1,0 +1,96 @@
+// What `keepup trace` prints: a chart of one worker's drift, with a row for each car.
+import unicode { format_table }
+import ./history { History }
+import ./line { Station }
+import ./shift { Shift }
+import ./simulation { Run, Work }
+import ./wording { clock, mean_time }
+
+const chart_width = 30
+const cars_before = 8
+const cars_after = 4
+const legend = "= the worker   + a relief worker   # both   X the line stops"
+
+// What happened to one car at the station.
+data Passage { work: List<Work> = [], has_call: Bool = false, stopped_ms: Int = 0 }
+
+// Charts the cars near the slot `around`, or else all of them.
+pub fn text(shift: Shift, run: Run, station_index: Size, around: Size?) -> Text {
+  station = shift.line.stations[station_index]
+  history = History(shift.line.cycle_ms, run.stops)
+  ruler = "|start{"end".pad_start(chart_width - "start".size)}|"
+  var rows: List<List<Text>> = [["When", "Slot", "Car", "Options", ruler]]
+  for slot, passage in passages(run, station_index, shift.cars.size) {
+    if around is some(center) and not (center - cars_before <= slot <= center + cars_after) {
+      continue
+    }
+
+    car = shift.cars[slot]
+    rows.push([
+      if passage.work.first() is some(first) { clock(first.began) } else { "-" },
+      "{slot + 1}",
+      car.id,
+      wording.options(car.options.filter(option => station.has_task_for(option))),
+      bar(passage, station, history),
+      remarks(passage, shift),
+    ])
+  }
+
+  "Where work is done along {station.name}\n{legend}\n\n{format_table(rows, [:right, :right])}"
+}
+
+fn passages(run: Run, station: Size, car_count: Size) -> List<Passage> {
+  var by_slot = List.filled(car_count, Passage {})
+  for work in run.log {
+    if work.station == station { by_slot[work.job.slot].work.push(work) }
+  }
+
+  for call in run.calls {
+    if call.station == station { by_slot[call.slot].has_call = true }
+  }
+
+  for stop in run.stops {
+    if stop.station == station { by_slot[stop.slot].stopped_ms += stop.ms }
+  }
+
+  by_slot
+}
+
+table mark(has_worker: Bool, has_relief: Bool) -> Str {
+  false | false => " "
+  true  | false => "="
+  false | true  => "+"
+  true  | true  => "#"
+}
+
+fn bar(passage: Passage, station: Station, history: History) -> Text {
+  length = station.end - station.start
+  var worker = [false; chart_width], relief = [false; chart_width]
+  for work in passage.work {
+    from = history.place_of(work.job.slot, work.began) - station.start
+    to = history.place_of(work.job.slot, work.ended) - station.start
+
+    // Work on a car that's standing still takes up a cell too.
+    first = min(from * chart_width / length, chart_width - 1)
+    for cell in first..max((to * chart_width).ceil_div(length), first + 1) {
+      if work.is_relief() { relief[cell] = true } else { worker[cell] = true }
+    }
+  }
+
+  cells = List.filled_by(chart_width, cell => mark(worker[cell], relief[cell]))
+  "|{cells.join("")}{if passage.stopped_ms > 0 { "X" } else { "|" }}"
+}
+
+fn remarks(passage: Passage, shift: Shift) -> Text {
+  var said = List<Text>()
+  if passage.has_call { said.push("calls") }
+  if passage.work.first_where(work => work.is_relief()) is some(help) {
+    name = shift.line.relief[help.person - shift.line.stations.size].name
+    said.push(
+      "{name} takes {passage.work.count(work => work.is_relief()).with_noun("task", "tasks")}"
+    )
+  }
+
+  if passage.stopped_ms > 0 { said.push("stop of {mean_time(passage.stopped_ms)}") }
+  said.join(", ")
+}
