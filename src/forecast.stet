@@ -23,6 +23,7 @@ pub data Hotspot {
 
 // Its totals are over all of the runs.
 pub data Forecast {
+  shift: Shift,
   sampling: Sampling,
   stations: List<StationTotals>,
   relief: List<ReliefTotals>,
@@ -51,6 +52,7 @@ pub fn Forecast.new(shift: Shift, sampling: Sampling) -> Forecast {
   })
 
   var forecast = Forecast {
+    shift,
     sampling,
     stations: List.filled(shift.line.stations.size, StationTotals {}),
     relief: List.filled(shift.line.relief.size, ReliefTotals {}),

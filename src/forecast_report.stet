@@ -7,23 +7,18 @@ import ./wording { chance, clock, mean, mean_time }
 const hotspots_shown = 10
 const cars_in_pattern = 5
 
-pub fn heading(shift: Shift, forecast: Forecast) -> Text {
+pub fn heading(forecast: Forecast) -> Text {
+  shift = forecast.shift
   cars = shift.cars.size.with_noun("car", "cars")
   runs = forecast.sampling.runs.with_noun("run", "runs")
   "{cars}, one every {mean_time(shift.line.cycle_ms)}. "
     + "Figures are for one shift, averaged over {runs} with seed {forecast.sampling.seed}.\n"
 }
 
-pub fn text(shift: Shift, forecast: Forecast) -> Text {
-  var sections: List<Text> = [
-    heading(shift, forecast),
-    summary(forecast),
-    stations(shift, forecast),
-  ]
-  if not shift.posts.is_empty() { sections.push(relief(shift, forecast)) }
-  if forecast.stops() > 0 {
-    sections.push("Costliest stops\n{hotspots(shift, forecast)}")
-  }
+pub fn text(forecast: Forecast) -> Text {
+  var sections: List<Text> = [heading(forecast), summary(forecast), stations(forecast)]
+  if not forecast.relief.is_empty() { sections.push(relief(forecast)) }
+  if forecast.stops() > 0 { sections.push("Costliest stops\n{hotspots(forecast)}") }
 
   sections.join("\n")
 }
@@ -35,7 +30,8 @@ fn summary(forecast: Forecast) -> Text {
     + "Nine runs in ten lose at most {mean_time(forecast.bad_day_ms())}.\n"
 }
 
-fn stations(shift: Shift, forecast: Forecast) -> Text {
+fn stations(forecast: Forecast) -> Text {
+  shift = forecast.shift
   runs = forecast.sampling.runs
   var rows: List<List<Text>> = [
     ["Station", "Work per car", "Calls", "Helped", "Stops", "Time lost"],
@@ -56,7 +52,8 @@ fn stations(shift: Shift, forecast: Forecast) -> Text {
   format_table(rows, [:left, :right, :right, :right, :right, :right])
 }
 
-pub fn relief(shift: Shift, forecast: Forecast) -> Text {
+pub fn relief(forecast: Forecast) -> Text {
+  shift = forecast.shift
   runs = forecast.sampling.runs
   var rows: List<List<Text>> = [["Relief", "Post", "Tasks", "Working"]]
   for index, totals in forecast.relief {
@@ -72,7 +69,8 @@ pub fn relief(shift: Shift, forecast: Forecast) -> Text {
 }
 
 // The stops that lose the most time, in the order that they come.
-pub fn hotspots(shift: Shift, forecast: Forecast) -> Text {
+pub fn hotspots(forecast: Forecast) -> Text {
+  shift = forecast.shift
   costliest = forecast.costliest_first()
   var rows: List<List<Text>> = [["When", "Station", "Slot", "Car", "Chance", "Lasts", "Pattern"]]
   for hotspot in costliest.first_items(hotspots_shown)

@@ -12,6 +12,6 @@ expect pattern_at_end("SSP") == "-"
 
 test "a long list of stops says how many were left out" {
   shift = shift_of(roof, "S".repeat(15))
-  listed = hotspots(shift, Forecast(shift, Sampling { seed: 1, runs: 1 }))
+  listed = hotspots(Forecast(shift, Sampling { seed: 1, runs: 1 }))
   expect listed.lines().size == 12 and listed.ends_with("and 3 more\n")
 }

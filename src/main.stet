@@ -75,7 +75,7 @@ fn report(arguments: Arguments) -> Text {
   match arguments.command {
     :forecast(line, sequence, options) => {
       shift = read_shift(line, sequence)
-      forecast_report.text(shift, Forecast(shift, Sampling { seed, runs: options.runs }))
+      forecast_report.text(Forecast(shift, Sampling { seed, runs: options.runs }))
     }
     :trace(line, sequence, station, options) =>
       trace_station(read_shift(line, sequence), station, options, seed)
