@@ -1,0 +1,42 @@
+import ./fixtures { roof, shift_of }
+import ./forecast { Sampling }
+import ./wording
+
+const far = "station Far: length 100 m, walk 1 m/s"
+const ana = "relief Ana: walk 1.4 m/s"
+
+fn posts_for(entries: [Str], sequence: Str = "SSSSP") -> List<Text> {
+  entered = Forecast(shift_of(entries.join("\n"), sequence), Sampling { seed: 1, runs: 1 })
+  shift = improve_posts(entered).shift
+  shift.posts.map(post => wording.post(shift.line, post))
+}
+
+test "a relief worker is posted where the line stops, wherever she was" {
+  expect posts_for([far, roof, ana]) == ["at Roof"]
+  expect posts_for([far, roof, "{ana}, at Far"]) == ["at Roof"]
+}
+
+test "one relief worker covers two stations, even if the first one's stop hid the second's" {
+  posts = posts_for([roof, roof.replace("Roof", "Glass"), far, ana], "SSSP")
+  expect posts == ["at Roof, to Glass"]
+}
+
+test "two stations that are far apart get one each" {
+  posts = posts_for([roof, far, roof.replace("Roof", "Glass"), ana, "relief Beto: walk 1 m/s"])
+  expect posts == ["at Roof", "at Glass"]
+}
+
+test "two are posted together if neither would gain anything alone" {
+  first = "station A: length 3 m, walk 1 m/s\ntask X: time 2 s, with sunroof\ntask Y: time 28.5 s, with sunroof"
+  gap = "station Gap: length 3 m, walk 1 m/s"
+  second = first.replace("A", "B").replace("with", "without")
+  expect posts_for([first, gap, second, ana, "relief Beto: walk 1.4 m/s"], "PS") == ["at A", "at B"]
+}
+
+test "nobody is posted or moved for nothing" {
+  expect posts_for([roof, far, ana, "relief Beto: walk 1 m/s"]) == ["at Roof", "no post"]
+  expect posts_for([roof, far, "{ana}, at Far"], "SPSP") == ["at Far"]
+  expect posts_for(["station A: length 6 m, walk 1 m/s", "task Only: time 70 s", ana])
+    == ["no post"]
+  expect posts_for([roof]).is_empty()
+}
