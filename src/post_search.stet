@@ -62,7 +62,7 @@ fn neediest_stations(shift: Shift, seed: Int) -> List<Size> {
   var needs = List<(Int, Size)>()
   for index, station in shift.line.stations {
     line = Line { ..shift.line, stations: [station], relief: [] }
-    runs = trials.runs(Shift { line, cars: shift.cars, posts: [] }, seed)
+    runs = trials.runs(Shift { line, cars: copy shift.cars, posts: [] }, seed)
     if runs.any(run => run.calls.size > 0) {
       needs.push((runs.sum(run => run.stopped_ms()), index))
     }
