@@ -10,6 +10,8 @@ pub fn Shift.relief_home(self, relief: Size) -> Int {
   if @posts[relief] is some(post) { @line.stations[post.at].middle() } else { 0 }
 }
 
+pub fn Shift.with_cars(self, cars: [Car]) -> Shift { Shift { line: @line, cars, posts: @posts } }
+
 // One of a station's tasks, on the car in one slot of the sequence.
 pub data Job { slot: Size, task: Size }
 

@@ -1,0 +1,46 @@
+import ./fixtures { random_shift, roof, shift_of }
+
+fn plan_for(sequence: Str, count: Size = 3, reach: Size = 5, variation: Int = 0) -> Plan {
+  Plan(
+    shift_of(roof, sequence, variation),
+    Sampling { seed: 1, runs: 2 },
+    SwapLimits { count, reach },
+  )
+}
+
+fn Plan.slots(self) -> List<(Size, Size)> { @order.swaps.map(swap => (swap.first, swap.second)) }
+
+test "the shortest swap that breaks up three sunroofs is suggested" {
+  plan = plan_for("SSSPPP")
+  expect plan.slots() == [(2, 3)]
+  expect plan.planned.stops() == 0 and plan.savings_ms == [20_000]
+}
+
+test "swaps go around locked cars, if they can reach" {
+  expect plan_for("sSspP").slots() == [(1, 4)]
+  expect plan_for("sSspP", reach: 2).slots().is_empty()
+  expect plan_for("sssPPP").slots().is_empty()
+}
+
+test "the costliest stop gets the only swap" {
+  expect plan_for("SSSPPPPPSSSSPPP", count: 1, reach: 2).slots() == [(7, 8)]
+  expect plan_for("SSSPPP", count: 0).slots().is_empty()
+}
+
+test "many stops that can't be mended don't hide one that can" {
+  expect plan_for("{"S".repeat(60)}ppppppSSSP", reach: 1).slots() == [(68, 69)]
+}
+
+test "cars with the same tasks aren't swapped for their luck" {
+  expect plan_for("SSSSSS", variation: 90).slots().is_empty()
+}
+
+test "following a plan by hand gives the forecast that it promised" (seed: Int) {
+  sampling = Sampling { seed, runs: 2 }
+  var shift = random_shift(seed)
+  plan = Plan(shift, sampling, SwapLimits { count: 2, reach: 3 })
+  shift.posts = plan.posted.shift.posts
+  for swap in reverse plan.order.swaps { shift.cars.swap(swap.first, swap.second) }
+  expect Forecast(shift, sampling) == plan.planned
+  expect plan.savings_ms.sum() == plan.posted.stopped_ms() - plan.planned.stopped_ms()
+}

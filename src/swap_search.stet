@@ -1,0 +1,62 @@
+// Looks for swaps that break up the runs of demanding cars behind the costliest stops.
+import ./cars { Car }
+import ./line { Line }
+import ./resequencing { Resequencing, Swap }
+import ./shift { Shift, requires }
+import ./trials
+
+// Drift builds up, so a stop is the fault of its car and a few before it.
+const suspects_per_stop = 4
+const suspects_tried = 32
+
+// Returns permitted swaps that shorten the stops in trials, best first.
+pub fn promising_swaps(shift: Shift, order: Resequencing, seed: Int) -> List<Swap> {
+  var swaps = Set<Swap>(), tried = 0
+  for slot in suspects(shift, order, seed) {
+    choices = swaps_for(slot, shift, order)
+    if choices.is_empty() { continue }
+    swaps.extend(choices)
+    tried += 1
+    if tried == suspects_tried { break }
+  }
+
+  shortest_first = swaps.keys().sorted_by(swap => swap.second - swap.first)
+  trials.improvements(shift, seed, shortest_first, swap => shift.with_cars(order.after(swap).cars))
+}
+
+// The slots of the movable cars that lead up to a stop, starting with the costliest stop.
+fn suspects(shift: Shift, order: Resequencing, seed: Int) -> List<Size> {
+  var stopped_ms = Map<Size, Int>()
+  for run in trials.runs(shift, seed) {
+    for stop in run.stops { stopped_ms.get_or_insert(stop.slot, 0) += stop.ms }
+  }
+
+  var movable = List<Size>(), found = Set<Size>()
+  for slot in 0..shift.cars.size {
+    if order.can_move(slot) { movable.push(slot) }
+  }
+
+  for stop in stopped_ms.entry_list().sorted_by(entry => -entry.value) {
+    up_to_stop = movable[..movable.partition_point(slot => slot <= stop.key)]
+    found.extend(up_to_stop.last_items(suspects_per_stop))
+  }
+
+  found.keys()
+}
+
+fn swaps_for(slot: Size, shift: Shift, order: Resequencing) -> List<Swap> {
+  var swaps = List<Swap>()
+  for other, car in shift.cars {
+    swap = Swap { first: min(slot, other), second: max(slot, other) }
+    if order.permits(swap) and not have_same_tasks(shift.line, car, shift.cars[slot]) {
+      swaps.push(swap)
+    }
+  }
+
+  swaps
+}
+
+// Swapping two such cars could only look better by luck.
+fn have_same_tasks(line: Line, a: Car, b: Car) -> Bool {
+  line.stations.all(station => station.tasks.all(task => requires(a, task) == requires(b, task)))
+}
