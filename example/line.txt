@@ -1,5 +1,5 @@
 # A trim line. The times are made up.
-line: cycle 57 s, spacing 6 m, variation 15%, margin 0.3 m
+line: cycle 55 s, spacing 6 m, variation 15%, margin 0.3 m
 options: sunroof, leather, tow, hybrid
 
 station Wiring: length 9 m, walk 1.1 m/s

@@ -7,6 +7,9 @@ import ./forecast { Forecast, RunCount, Sampling }
 import ./forecast_report
 import ./input { Mistake, is_same_name }
 import ./line_file
+import ./plan { Plan }
+import ./plan_report
+import ./resequencing { SwapLimits }
 import ./shift { Shift }
 import ./simulation { Simulator }
 import ./trace_report
@@ -20,10 +23,17 @@ data Arguments {
 
 type Command =
   | forecast(line: cli.File, cars: cli.File, ForecastOptions)  // predict calls and line stops
+  | plan(line: cli.File, cars: cli.File, PlanOptions)  // recommend relief posts and swaps
   | trace(line: cli.File, cars: cli.File, station: Text, TraceOptions)  // chart one worker's drift
 
 data ForecastOptions {
   runs: RunCount = 100,  // how many times to run the shift
+}
+
+data PlanOptions {
+  runs: RunCount = 100,  // how many times to run the shift
+  swaps: Size = 3,       // suggest at most this many swaps
+  reach: Size = 5,       // move a car by at most this many slots
 }
 
 data TraceOptions {
@@ -76,6 +86,11 @@ fn report(arguments: Arguments) -> Text {
     :forecast(line, sequence, options) => {
       shift = read_shift(line, sequence)
       forecast_report.text(Forecast(shift, Sampling { seed, runs: options.runs }))
+    }
+    :plan(line, sequence, options) => {
+      sampling = Sampling { seed, runs: options.runs }
+      limits = SwapLimits { count: options.swaps, reach: options.reach }
+      plan_report.text(Plan(read_shift(line, sequence), sampling, limits))
     }
     :trace(line, sequence, station, options) =>
       trace_station(read_shift(line, sequence), station, options, seed)

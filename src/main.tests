@@ -63,6 +63,48 @@ test "forecast counts a relief worker's help" with scenarios {
   })
 }
 
+test "plan suggests a swap" with scenarios {
+  expected = """
+    6 cars, one every 60.0 s. Figures are for one shift, averaged over 100 runs with seed 1.
+
+                    Stops  Time lost  9 in 10 within
+    As entered        1.0     10.0 s          10.0 s
+    With the swaps    0.0      0.0 s           0.0 s
+
+    The line has no relief workers to post.
+
+    Swap these cars
+    Slot  Car  Options       Slot  Car  Options   Saves
+       3  C3   sunroof  <->     4  C4   -        10.0 s
+    """
+  with_files(() => {
+    expect run_command("plan line cars") == printed(expected)
+    expect run_command("plan line cars --swaps 0").stdout.contains("No swaps were asked for.")
+    expect run_command("plan line cars --reach 0").stdout.contains("No permitted swap was found")
+  })
+}
+
+test "plan posts a relief worker" with scenarios {
+  expected = """
+    6 cars, one every 60.0 s. Figures are for one shift, averaged over 1 run with seed 1.
+
+                    Stops  Time lost  9 in 10 within
+    As entered        1.0     10.0 s          10.0 s
+    With the posts    0.0      0.0 s           0.0 s
+
+    Post the relief workers like this
+    Relief  Post     Tasks  Working
+    Ana     at Roof    1.0   30.0 s
+
+    No swaps are needed.
+    """
+  with_files(() => {
+    write_file("spare", "{line_text}\nrelief Ana: walk 1.4 m/s")
+    expect run_command("plan spare cars --runs 1") == printed(expected)
+    expect run_command("plan posted cars").stdout.contains("No better posts were found")
+  })
+}
+
 test "trace charts the drift, the stop and the recovery" with scenarios {
   expected = """
     Where work is done along Roof
