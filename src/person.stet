@@ -71,8 +71,3 @@ pub fn Person.work(edit self, ms: Int, conveyor: Conveyor) {
   visit = @visit() else panic("she's meeting a car")
   @begin(:working(visit), conveyor.now + ms, conveyor)
 }
-
-// Works out her arrival again, after the line has stopped or started.
-pub fn Person.adjust_to(edit self, conveyor: Conveyor) {
-  if @activity is :meeting(visit) { @go_to(visit, conveyor) }
-}

@@ -1,5 +1,6 @@
 // Steps a shift from one event to the next: someone meets a car or finishes a task, or an
 // unfinished car reaches the end of a station.
+import ./agenda { Agenda }
 import ./line { conveyor_pace }
 import ./luck { Luck }
 import ./motion { Conveyor }
@@ -44,6 +45,8 @@ pub fn Simulator.run(self, number: Int, keeps_log: Bool = false) -> Run {
     luck: @shift.cars.map(car => Luck(@seed, number, car.id)),
     keeps_log,
     conveyor: Conveyor { cycle_ms: line.cycle_ms },
+    dues: Agenda(people.size),
+    deadlines: Agenda(people.size),
     people,
     jobs_begun: List.filled(line.stations.size, 0),
   }
@@ -64,6 +67,8 @@ type Floor {
   keeps_log: Bool,
   conveyor: Conveyor,
   people: List<Person>,
+  dues: Agenda,                     // each person's `due`
+  deadlines: Agenda,                // the deadline of each person's visit
   jobs_begun: List<Int>,            // for each station
   open_calls: List<OpenCall> = [],  // oldest first
   run: Run = Run {},
@@ -80,10 +85,9 @@ fn Floor.next_visit(self, station: Size) -> Visit? {
 
 // Does all that's due at this moment.
 fn Floor.act(edit self) {
-  for person in 0..@people.size {
-    if @people[person].due != @conveyor.now { continue }
-    if @people[person].activity is :working(_) { @move_on(person) }
-    if @people[person].due == @conveyor.now { @begin_job(person) }
+  while @dues.earliest().at == @conveyor.now {
+    person = @dues.earliest().person
+    if @people[person].activity is :working(_) { @move_on(person) } else { @begin_job(person) }
   }
 
   @answer_calls()
@@ -98,10 +102,18 @@ fn Floor.move_on(edit self, person: Size) {
     @open_calls.first_where(call => call.helper == person)?.visit
   }
 
-  match next {
+  @send(person, next)
+}
+
+// Sends someone to a car, or else home.
+fn Floor.send(edit self, person: Size, to: Visit?) {
+  match to {
     some(visit) => @people[person].go_to(visit, @conveyor)
     none => @people[person].go_home(@conveyor)
   }
+
+  @dues.set(person, @people[person].due)
+  @deadlines.set(person, to?.deadline else never_ms)
 }
 
 // Gives someone who has reached her car the first job that's waiting there.
@@ -115,6 +127,7 @@ fn Floor.begin_job(edit self, person: Size) {
   standard_ms = @shift.line.stations[station].tasks[job.task].standard_ms
   ms = @luck[job.slot].task_ms(station, job.task, standard_ms, @shift.line.variation)
   @people[person].work(ms, @conveyor)
+  @dues.set(person, @people[person].due)
   if @keeps_log {
     @run.log.push(Work { person, station, job, began: @conveyor.now, ended: @conveyor.now + ms })
   }
@@ -149,7 +162,7 @@ fn Floor.open_call(edit self, visit: Visit) {
 fn Floor.close_call(edit self, visit: Visit) {
   index = @open_calls.find_where(call => call.visit == visit) else return
   helper = @open_calls.remove(index).helper else return
-  if @people[helper].activity is :meeting(_) { @people[helper].go_home(@conveyor) }
+  if @people[helper].activity is :meeting(_) { @send(helper, none) }
 }
 
 fn Floor.answer_calls(edit self) {
@@ -158,7 +171,7 @@ fn Floor.answer_calls(edit self) {
     if call.helper is not none { continue }
     helper = @nearest_free_relief(call.visit) else continue
     @open_calls[index].helper = helper
-    @people[helper].go_to(call.visit, @conveyor)
+    @send(helper, call.visit)
   }
 }
 
@@ -175,42 +188,36 @@ fn Floor.nearest_free_relief(self, visit: Visit) -> Size? {
   nearest
 }
 
-// The unfinished car that's nearest to the end of its station. Ties go to the station upstream.
-fn Floor.most_urgent(self) -> Visit? {
-  var urgent: Visit? = none
-  for person in @people {
-    visit = person.visit() else continue
-    if urgent is some(other)
-        and (other.deadline, other.station) <= (visit.deadline, visit.station) {
-      continue
-    }
-
-    urgent = visit
-  }
-
-  urgent
-}
-
 // Stops or starts the line, and lets time pass. Returns false once all of the work is done.
 fn Floor.pass_to_next_event(edit self) -> Bool {
-  urgent = @most_urgent() else return false
-  room_ms = urgent.deadline - @conveyor.moved_ms
+  deadline = @deadlines.earliest().at
+  if deadline == never_ms { return false }
+
+  room_ms = deadline - @conveyor.moved_ms
   was_moving = @conveyor.is_moving
   @conveyor.is_moving = room_ms > 0
   if @conveyor.is_moving != was_moving {
-    for edit person in @people { person.adjust_to(@conveyor) }
+    // Everyone who is heading for a car will now meet it at a different time.
+    for person in 0..@people.size {
+      if @people[person].activity is :meeting(visit) { @send(person, visit) }
+    }
   }
 
-  var due = never_ms
-  for person in @people { due = min(due, person.due) }
-
+  due = @dues.earliest().at
   if @conveyor.is_moving {
     @conveyor.pass(min(due - @conveyor.now, room_ms))
   } else {
+    held = @car_at_boundary()
     at = if was_moving { @conveyor.now } else { (@run.stops.pop() else panic("it has stopped")).at }
-    @run.stops.push(Stop { station: urgent.station, slot: urgent.slot, at, ms: due - at })
+    @run.stops.push(Stop { station: held.station, slot: held.slot, at, ms: due - at })
     @conveyor.pass(due - @conveyor.now)
   }
 
   true
+}
+
+// The unfinished car that's holding the line. If there are several, it's the furthest upstream.
+fn Floor.car_at_boundary(self) -> Visit {
+  visits = @people.filter_map(person => person.visit())
+  visits.min_by(visit => (visit.deadline, visit.station)) else panic("a car is holding the line")
 }
