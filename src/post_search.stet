@@ -12,14 +12,29 @@ pub fn improve_posts(entered: Forecast) -> Forecast {
   claim result.shift.line == entered.shift.line and result.shift.cars == entered.shift.cars
   claim result.sampling == entered.sampling and result.stopped_ms() <= entered.stopped_ms()
 
-  relief_count = entered.shift.posts.size
-  neediest = neediest_stations(entered.shift, entered.sampling.seed)
-  var best = entered, settled = 0
+  if entered.shift.posts.is_empty() { return entered }
+
+  needs = station_needs(entered.shift, entered.sampling.seed)
+  callers = needs.map(need => need.station)
+  adjusted = move_in_turn(entered, callers)
+  if entered.shift.posts.size == 1 or adjusted.stopped_ms() == 0 { return adjusted }
+
+  // Some gains take two moves at once, as when two people who cover the whole line should each take
+  // half. So the search also starts afresh, with the line divided among them.
+  divided =
+    move_in_turn(Forecast(with_line_divided(entered.shift, needs), entered.sampling), callers)
+  if divided.stopped_ms() < adjusted.stopped_ms() { divided } else { adjusted }
+}
+
+// Looks for a better post for each relief worker in turn, while the others stay where they are.
+fn move_in_turn(start: Forecast, callers: [Size]) -> Forecast {
+  relief_count = start.shift.posts.size
+  var best = start, settled = 0
   for turn in 0..rounds * relief_count {
     if settled == relief_count or best.stopped_ms() == 0 { break }
 
     relief = turn % relief_count
-    post = find_post(best.shift, relief, best.sampling.seed, neediest.sorted())
+    post = find_post(best.shift, relief, best.sampling.seed, callers)
     settled += 1
     if post == best.shift.posts[relief] { continue }
 
@@ -27,9 +42,7 @@ pub fn improve_posts(entered: Forecast) -> Forecast {
     if moved.stopped_ms() < best.stopped_ms() { (best, settled) = (moved, 1) }
   }
 
-  // Where two stations hold the line at the same time, it may take two people to gain anything.
-  together = Forecast(with_spares_posted(best.shift, neediest), best.sampling)
-  if together.stopped_ms() < best.stopped_ms() { together } else { best }
+  best
 }
 
 fn with_post(shift: Shift, relief: Size, post: Post?) -> Shift {
@@ -55,32 +68,51 @@ fn better_post(shift: Shift, relief: Size, seed: Int, posts: [Post]) -> Post? {
   trials.improvements(shift, seed, narrowest_first, post => with_post(shift, relief, post)).first()
 }
 
-// Returns the stations that call for help, starting with the one that would lose the most time.
-// Each is tried by itself, since one station's stops let the others catch up, and so hide their
-// need.
-fn neediest_stations(shift: Shift, seed: Int) -> List<Size> {
-  var needs = List<(Int, Size)>()
+data Need { station: Size, calls: Int }
+
+// Returns the stations that call for help. Each is tried by itself, since one station's stops let
+// the others catch up, and so hide their need.
+fn station_needs(shift: Shift, seed: Int) -> List<Need> {
+  var needs = List<Need>()
   for index, station in shift.line.stations {
     line = Line { ..shift.line, stations: [station], relief: [] }
     runs = trials.runs(Shift { line, cars: copy shift.cars, posts: [] }, seed)
-    if runs.any(run => run.calls.size > 0) {
-      needs.push((runs.sum(run => run.stopped_ms()), index))
-    }
+    calls = runs.sum(run => run.calls.size)
+    if calls > 0 { needs.push(Need { station: index, calls }) }
   }
 
-  needs.sorted_by(need => -need.0).map(need => need.1)
+  needs
 }
 
-// Puts those who have no post at the neediest stations where nobody stands.
-fn with_spares_posted(shift: Shift, neediest: [Size]) -> Shift {
-  var changed = shift
-  for at in neediest {
-    if changed.posts.any(post => post?.at == at) { continue }
-    spare = changed.posts.find(none) else break
-    changed.posts[spare] = Post { at, first: at, last: at }
+// Gives each relief worker a stretch of her own, with about an equal share of the calls, and posts
+// her at its busiest station.
+fn with_line_divided(shift: Shift, needs: [Need]) -> Shift {
+  var divided = shift, rest = needs
+  for relief in 0..shift.posts.size {
+    size = fair_share(rest, shift.posts.size - relief)
+    busiest = rest[..size].max_by(need => need.calls) else break
+    divided.posts[relief] = Post {
+      at: busiest.station,
+      first: rest[0].station,
+      last: rest[size - 1].station,
+    }
+
+    rest = rest[size..]
   }
 
-  changed
+  divided
+}
+
+// How many of these stations the first of several people takes. She leaves one for each of the
+// others.
+fn fair_share(needs: [Need], people: Int) -> Int {
+  total = needs.sum(need => need.calls)
+  var size = min(1, needs.size)
+  while size + people <= needs.size and needs[..size].sum(need => need.calls) * people < total {
+    size += 1
+  }
+
+  size
 }
 
 fn starting_posts(callers: [Size]) -> List<Post> {

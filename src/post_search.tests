@@ -40,3 +40,12 @@ test "nobody is posted or moved for nothing" {
     == ["no post"]
   expect posts_for([roof]).is_empty()
 }
+
+test "the line is divided by its calls, with a station for everyone while they last" {
+  shift = shift_of("{roof}\n{ana}\nrelief Beto: walk 1 m/s", "P")
+  needs = [(1, 2), (2, 5), (4, 3), (7, 4)].map(((station, calls)) => Need { station, calls })
+  expect with_line_divided(shift, needs).posts
+    == [Post { at: 2, first: 1, last: 2 }, Post { at: 7, first: 4, last: 7 }]
+  expect with_line_divided(shift, needs[..2]).posts.map(post => post?.at) == [1, 2]
+  expect with_line_divided(shift, needs[..1]).posts.map(post => post?.at) == [1, none]
+}
