@@ -89,6 +89,18 @@ fn Forecast.add(edit self, run: Run) {
 pub fn Forecast.stops(self) -> Int { @stations.sum(station => station.stops) }
 pub fn Forecast.stopped_ms(self) -> Int { @stopped_ms_by_run.sum() }
 
+// Whether the saving over another forecast of the same runs is more than twice its standard error.
+// Any change reshuffles who is free for later calls, so a smaller one may well be chance.
+pub fn Forecast.clearly_beats(self, other: Forecast) -> Bool {
+  savings = List.filled_by(
+    @sampling.runs,
+    run => F64(other.stopped_ms_by_run[run] - @stopped_ms_by_run[run]),
+  )
+  total = savings.sum()
+  mean = total / F64(savings.size)
+  total > 2.0 * savings.sum(saving => (saving - mean).powi(2)).sqrt()
+}
+
 // The stopped time that nine runs in ten don't exceed.
 pub fn Forecast.bad_day_ms(self) -> Int {
   @stopped_ms_by_run.sorted()[(@sampling.runs * 9).ceil_div(10) - 1]

@@ -32,3 +32,14 @@ test "runs differ, the seed decides how, and a bad day is the ninth of ten" {
   expect forecast.stopped_ms() != Forecast(shift, Sampling { seed: 2, runs: 10 }).stopped_ms()
   expect forecast.stopped_ms_by_run.count(ms => ms > forecast.bad_day_ms()) == 1
 }
+
+fn losing(stopped_ms_by_run: [Int]) -> Forecast {
+  Forecast { ..Forecast(shift_of(roof, "P"), Sampling { seed: 1, runs: 4 }), stopped_ms_by_run }
+}
+
+test "a steady saving is clear, and the same saving from one lucky run isn't" {
+  before = losing([10, 50, 10, 90])
+  expect losing([8, 48, 8, 88]).clearly_beats(before)
+  expect not losing([12, 55, 15, 70]).clearly_beats(before)
+  expect not before.clearly_beats(before)
+}

@@ -56,7 +56,9 @@ fn Plan.add_swap(edit self) -> Bool {
     order = @order.after(swap)
     swapped = Forecast(@planned.shift.with_cars(order.cars), sampling)
     saving_ms = @planned.stopped_ms() - swapped.stopped_ms()
-    if saving_ms < least_saving_ms * sampling.runs { continue }
+    if saving_ms < least_saving_ms * sampling.runs or not swapped.clearly_beats(@planned) {
+      continue
+    }
 
     @order = order
     @planned = swapped

@@ -6,8 +6,9 @@ import ./shift { Shift }
 import ./simulation { Run, Simulator }
 
 const screening_runs = 3
-const full_runs = 24
-const finalist_count = 8
+const semifinal_runs = 12
+const full_runs = 40
+const finalist_count = 4
 
 pub fn runs(shift: Shift, seed: Int, count: Size = full_runs) -> List<Run> {
   simulator = Simulator(shift, seed)
@@ -28,10 +29,28 @@ pub fn improvements<T: Plain>(
 ) -> List<T> {
   if changes.is_empty() { return [] }
 
-  screened =
-    parallel.map(changes, change => (stopped_ms(changed(change), seed, screening_runs), change))
-  finalists = screened.sorted_by(pair => pair.0).first_items(finalist_count).map(pair => pair.1)
-  scored = parallel.map(finalists, change => (stopped_ms(changed(change), seed, full_runs), change))
   to_beat = stopped_ms(shift, seed, full_runs)
-  scored.filter(pair => pair.0 < to_beat).sorted_by(pair => pair.0).map(pair => pair.1)
+  semifinalist_count = max(changes.size / 4, 2 * finalist_count)
+  screened = ranked(changes, seed, screening_runs, changed).map(score => score.change)
+  semifinal = ranked(screened.first_items(semifinalist_count), seed, semifinal_runs, changed)
+  finalists = semifinal.first_items(finalist_count).map(score => score.change)
+  ranked(finalists, seed, full_runs, changed)
+    .filter(score => score.stopped_ms < to_beat)
+    .map(score => score.change)
+}
+
+data Score<T> { change: T, stopped_ms: Int }
+
+fn ranked<T: Plain>(
+  changes: [T],
+  seed: Int,
+  count: Size,
+  changed: pure fn(T) -> Shift,
+) -> List<Score<T>> {
+  scores = parallel.map(changes, change => Score {
+    change,
+    stopped_ms: stopped_ms(changed(change), seed, count),
+  })
+
+  scores.sorted_by(score => score.stopped_ms)
 }
