@@ -1,4 +1,4 @@
-import ./fixtures { random_shift, roof, shift_of }
+import ./fixtures { cars_csv, random_shift, read_shift, roof, shift_of }
 import ./simulation { Simulator }
 
 test "a simulated run keeps the rules" (seed: Int) {
@@ -33,4 +33,18 @@ test "work beyond either end of a station is caught" {
 test "arriving a millisecond too soon, or doing two jobs at once, is caught" {
   expect audit_after("at Roof", (edit run) => { run.log[4].person = 1 }) == :no_time_to_walk
   expect audit_after("", (edit run) => run.log[2].move_by(-1)) == :no_time_to_walk
+}
+
+test "the rules hold at both ends of every range" {
+  (cycle, spacing) = each(("1", "1"), ("3600", "1"), ("3600", "100"), ("10.01", "100"))
+  walk = if cycle == "3600" { each("0.1", "10") } else { "10" }
+  station = "length {each(1, 100)} m, walk {walk} m/s\ntask X: time {each("0.1", "3600")} s\ntask Y: time {each("0.1", "3600")} s"
+  text = """
+    line: cycle {cycle} s, spacing {spacing} m, variation {each(0, 90)}%, margin {each(0, 100)} m
+    station A: {station}
+    station B: {station}
+    relief Ana: walk {walk} m/s, at A, to B
+    """
+  shift = read_shift(text, cars_csv("PPPPP"))
+  expect find_violation(shift, Simulator(shift, Int.min_value()).run(1, keeps_log: true)) is none
 }

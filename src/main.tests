@@ -1,5 +1,5 @@
 // These tests run the real main on a simulated machine.
-import server/scenarios { CommandResult, run_command, write_file }
+import server/scenarios { CommandResult, read_file_bytes, run_command, write_file }
 import ./fixtures { cars_csv, roof }
 
 const line_text = """
@@ -142,5 +142,21 @@ test "bad input is refused, with the file and the line" with scenarios {
       == refused("typo:2: `sunrof` isn't in the line's `options:`")
     expect run_command("forecast gone cars") == refused("gone: no such file or folder")
     expect run_command("forecast line cars --runs 0").exit_code == 2
+  })
+}
+
+// Changes one byte of a file, or cuts the file off there.
+test "a damaged file is planned or refused" (damages_line: Bool, position: u16, byte: u8?)
+    with scenarios {
+  with_files(() => {
+    name = if damages_line { "posted" } else { "cars" }
+    var bytes = read_file_bytes(name) else panic("the machine starts with it")
+    index = Int(position) % bytes.size
+    if byte is some(new) { bytes[index] = new } else { bytes.truncate(index) }
+    write_file(name, bytes)
+
+    outcome = run_command("plan posted cars --runs 1")
+    expect outcome.exit_code == 0
+      or (outcome.exit_code == 2 and outcome.stderr.starts_with("keepup: "))
   })
 }
