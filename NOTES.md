@@ -21,3 +21,25 @@ The spec is a short brief. These are the answers that the program assumes.
 5. No suggestion assumes that anyone works or walks faster.
 6. A plan is never forecast to stop the line for longer than the shift as I entered it.
 7. The same files and seed always give the same answer.
+
+## Other rules
+- A shift starts with an empty line, as its first car enters the first station, and lasts until all
+  of its work is done. There are no breaks, and the line stops and restarts instantly.
+- A worker moves with her car, then walks to the next one that has a task for her. She never goes
+  upstream of her station. During a stop, everyone carries on working and walking.
+- Stations that hold the line at once make one stop, which is put down to the last to finish.
+- Task times follow a triangular distribution. A car's times depend on the seed, the run and its id,
+  and not on its slot or on who does the work.
+- A relief worker waits halfway along her station, and walks back there when she's free. She can be
+  called while she's on the way back.
+- Calls are answered oldest first, each by the one free relief worker who covers the station and can
+  get there first. She turns back if the worker begins the car's last task before she arrives.
+- A plan chooses posts first, and then swaps. Posts only change if that loses less time.
+- A swap is only suggested if it saves at least a second a shift, and more than twice the standard
+  error of that saving. Its saving is on top of the posts and of the swaps listed above it. Cars that
+  need the same tasks are never swapped.
+- Changes are picked on trial runs of their own, and then have to pay on the reported runs too.
+- Names and car ids are compared without regard to case. Two cars can't have the same id.
+- Numbers need their unit and have at most three decimals. The cycle is 1 to 3600 s, a task 0.1 to
+  3600 s, a station or the spacing 1 to 100 m, the margin up to 100 m and the variation up to 90%.
+  Walking is 0.1 to 10 m/s, and has to be faster than the line.

@@ -1,5 +1,5 @@
 # A trim line. The times are made up.
-line: cycle 55 s, spacing 6 m, variation 15%, margin 0.3 m
+line: cycle 56 s, spacing 6 m, variation 15%, margin 0.3 m
 options: sunroof, leather, tow, hybrid
 
 station Wiring: length 9 m, walk 1.1 m/s
@@ -44,4 +44,3 @@ station Doors: length 7 m, walk 1.1 m/s
   task Hang the rear doors: time 25 s
 
 relief Lupita: walk 1.4 m/s, at Wiring
-relief Mateo: walk 1.3 m/s
