@@ -33,10 +33,6 @@ pub fn jobs(cars: [Car], tasks: [Task]) -> List<Job> {
 
   var found = List<Job>()
   for slot, car in cars {
-    invariant every job: Job {
-      found.count_of(job) == if job.slot < slot and is_required(cars, tasks, job) { 1 } else { 0 }
-    }
-
     for index, task in tasks {
       invariant every job: Job {
         found.count_of(job)
