@@ -6,6 +6,7 @@ import ./simulation { Run, Work }
 
 pub type Violation =
   | task_missed_or_repeated
+  | not_her_station
   | worked_too_fast
   | worked_outside_station
   | no_time_to_walk
@@ -16,6 +17,7 @@ pub fn find_violation(shift: Shift, run: Run) -> Violation? {
   history = History(shift.line.cycle_ms, run.stops)
   var sightings = first_sightings(shift)
   for work in run.log {
+    if not is_her_station(shift, work) { return :not_her_station }
     if is_too_fast(shift, work) { return :worked_too_fast }
 
     station = shift.line.stations[work.station]
@@ -37,6 +39,12 @@ fn does_each_job_once(shift: Shift, log: [Work]) -> Bool {
   var done = List.filled(shift.line.stations.size, List<Job>())
   for work in log { done[work.station].push(work.job) }
   done == shift.line.stations.map(station => jobs(shift.cars, station.tasks))
+}
+
+fn is_her_station(shift: Shift, work: Work) -> Bool {
+  relief = work.person - shift.line.stations.size
+  if relief < 0 { return work.person == work.station }
+  shift.posts[relief] is some(post) and post.covers(work.station)
 }
 
 fn is_too_fast(shift: Shift, work: Work) -> Bool {

@@ -35,6 +35,33 @@ test "arriving a millisecond too soon, or doing two jobs at once, is caught" {
   expect audit_after("", (edit run) => run.log[2].move_by(-1)) == :no_time_to_walk
 }
 
+// Audits a run whose only job, at B, is put down to someone else. Everyone has time to walk there.
+fn audit_if_done_by(person: Size, post: Str) -> Violation? {
+  entries = """
+    station A: length 6 m, walk 1 m/s
+    station B: length 6 m, walk 1 m/s
+      task T: time 10 s
+    station C: length 6 m, walk 1 m/s
+    relief Ana: walk 1 m/s, {post}
+    """
+  shift = shift_of(entries, "P")
+  var run = Simulator(shift, 1).run(1, keeps_log: true)
+  run.log[0].person = person
+  find_violation(shift, run)
+}
+
+// A worker keeps to her own station, and a relief worker to those that her post covers.
+test audit_if_done_by {
+  0, "at B"         => :not_her_station
+  1, ""             => none
+  2, "at B"         => :not_her_station
+  3, ""             => :not_her_station
+  3, "at A"         => :not_her_station
+  3, "at C"         => :not_her_station
+  3, "at A, to B"   => none
+  3, "at C, from B" => none
+}
+
 test "the rules hold at both ends of every range" {
   (cycle, spacing) = each(("1", "1"), ("3600", "1"), ("3600", "100"), ("10.01", "100"))
   walk = if cycle == "3600" { each("0.1", "10") } else { "10" }
