@@ -1,10 +1,12 @@
 // Checks a finished run against the rules of the shop floor, using only its log and its stops.
 import ./history { History }
 import ./line { hundred_percent }
+import ./rules
 import ./shift { Job, Shift, jobs }
-import ./simulation { Run, Work }
+import ./simulation { Run, Stop, Work }
 
 pub type Violation =
+  | stops_out_of_order
   | task_missed_or_repeated
   | not_her_station
   | worked_too_fast
@@ -12,6 +14,9 @@ pub type Violation =
   | no_time_to_walk
 
 pub fn find_violation(shift: Shift, run: Run) -> Violation? {
+  claim if result is none { rules.stops_are_in_order(run.stops) }
+
+  if not are_in_order(run.stops) { return :stops_out_of_order }
   if not does_each_job_once(shift, run.log) { return :task_missed_or_repeated }
 
   history = History(shift.line.cycle_ms, run.stops)
@@ -33,6 +38,22 @@ pub fn find_violation(shift: Shift, run: Run) -> Violation? {
   }
 
   none
+}
+
+// A History only knows where the cars were if this holds.
+fn are_in_order(stops: [Stop]) -> Bool {
+  claim if result { rules.stops_are_in_order(stops) }
+
+  var restarted = 0
+  for done, stop in stops {
+    invariant restarted >= 0 and rules.stops_are_in_order(stops[..done])
+    invariant every earlier in stops[..done] { earlier.at + earlier.ms <= restarted }
+
+    if stop.at < restarted or stop.ms <= 0 { return false }
+    restarted = stop.at + stop.ms
+  }
+
+  true
 }
 
 fn does_each_job_once(shift: Shift, log: [Work]) -> Bool {

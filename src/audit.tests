@@ -30,6 +30,12 @@ test "work beyond either end of a station is caught" {
   expect audit_after("", (edit run) => { run.stops[0].ms -= 1 }) == :worked_outside_station
 }
 
+test "a stop that overlaps another, takes no time or comes before the shift is caught" {
+  expect audit_after("", (edit run) => run.stops.push(run.stops[0])) == :stops_out_of_order
+  expect audit_after("", (edit run) => { run.stops[0].ms = 0 }) == :stops_out_of_order
+  expect audit_after("", (edit run) => { run.stops[0].at = -1 }) == :stops_out_of_order
+}
+
 test "arriving a millisecond too soon, or doing two jobs at once, is caught" {
   expect audit_after("at Roof", (edit run) => { run.log[4].person = 1 }) == :no_time_to_walk
   expect audit_after("", (edit run) => run.log[2].move_by(-1)) == :no_time_to_walk
