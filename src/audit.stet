@@ -14,7 +14,7 @@ pub type Violation =
   | no_time_to_walk
 
 pub fn find_violation(shift: Shift, run: Run) -> Violation? {
-  claim if result is none { rules.stops_are_in_order(run.stops) }
+  claim if result is none { rules.are_kept(shift, run) }
 
   if not are_in_order(run.stops) { return :stops_out_of_order }
   if not does_each_job_once(shift, run.log) { return :task_missed_or_repeated }
@@ -57,8 +57,19 @@ fn are_in_order(stops: [Stop]) -> Bool {
 }
 
 fn does_each_job_once(shift: Shift, log: [Work]) -> Bool {
+  claim if result { rules.each_task_is_done_once(shift, log) }
+
   var done = List.filled(shift.line.stations.size, List<Job>())
-  for work in log { done[work.station].push(work.job) }
+  for index, work in log {
+    invariant done.size == shift.line.stations.size
+    invariant every station: Size, job: Job {
+      rules.times_done(log[..index], station, job)
+        == if station < done.size { done[station].count_of(job) } else { 0 }
+    }
+
+    done[work.station].push(work.job)
+  }
+
   done == shift.line.stations.map(station => jobs(shift.cars, station.tasks))
 }
 
