@@ -21,7 +21,9 @@ pub fn find_violation(shift: Shift, run: Run) -> Violation? {
 
   history = History(shift.line.cycle_ms, run.stops)
   var sightings = first_sightings(shift)
-  for work in run.log {
+  for done, work in run.log {
+    invariant every earlier in run.log[..done] { rules.is_done_properly(shift, run.stops, earlier) }
+
     if not is_her_station(shift, work) { return :not_her_station }
     if is_too_fast(shift, work) { return :worked_too_fast }
 
@@ -29,6 +31,7 @@ pub fn find_violation(shift: Shift, run: Run) -> Violation? {
     from = history.place_of(work.job.slot, work.began)
     to = history.place_of(work.job.slot, work.ended)
     if from < station.start or to > station.end { return :worked_outside_station }
+    proof is_inside_throughout(shift, run.stops, work)
 
     // This also rules out two jobs at once, which would leave her less than no time.
     edit seen = sightings[work.person]
@@ -74,12 +77,16 @@ fn does_each_job_once(shift: Shift, log: [Work]) -> Bool {
 }
 
 fn is_her_station(shift: Shift, work: Work) -> Bool {
+  claim result == rules.keeps_to_her_post(shift, work)
+
   relief = work.person - shift.line.stations.size
   if relief < 0 { return work.person == work.station }
   shift.posts[relief] is some(post) and post.covers(work.station)
 }
 
 fn is_too_fast(shift: Shift, work: Work) -> Bool {
+  claim result == not rules.takes_long_enough(shift, work)
+
   standard_ms = shift.line.stations[work.station].tasks[work.job.task].standard_ms
   (work.ended - work.began) * hundred_percent
     < standard_ms * (hundred_percent - shift.line.variation)
@@ -96,4 +103,23 @@ fn first_sightings(shift: Shift) -> List<Sighting> {
   }
 
   sightings
+}
+
+// It's enough to look at where the work began and ended.
+proof fn is_inside_throughout(shift: Shift, stops: [Stop], work: Work) {
+  require rules.stops_are_in_order(stops), work.station < shift.line.stations.size
+  require rules.car_place(shift.line.cycle_ms, stops, work.job.slot, work.began)
+    >= shift.line.stations[work.station].start
+  require rules.car_place(shift.line.cycle_ms, stops, work.job.slot, work.ended)
+    <= shift.line.stations[work.station].end
+  claim rules.stays_inside_station(shift, stops, work)
+
+  prove every now in work.began..=work.ended {
+    work.began - rules.stopped_by(stops, work.began)
+      <= now - rules.stopped_by(stops, now)
+      <= work.ended - rules.stopped_by(stops, work.ended)
+  } by {
+    rules.line_only_pauses(stops, work.began, now)
+    rules.line_only_pauses(stops, now, work.ended)
+  }
 }
