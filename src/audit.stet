@@ -1,7 +1,9 @@
 // Checks a finished run against the rules of the shop floor, using only its log and its stops.
+part proofs/audit
+
 import ./history { History }
-import ./line { hundred_percent }
-import ./rules
+import ./line { Pace, hundred_percent }
+import ./rules { Point }
 import ./shift { Job, Shift, jobs }
 import ./simulation { Run, Stop, Work }
 
@@ -23,6 +25,8 @@ pub fn find_violation(shift: Shift, run: Run) -> Violation? {
   var sightings = first_sightings(shift)
   for done, work in run.log {
     invariant every earlier in run.log[..done] { rules.is_done_properly(shift, run.stops, earlier) }
+    invariant rules.everyone_has_time_to_walk(shift, run.stops, run.log[..done])
+    invariant are_possible(shift, run.stops, run.log[..done], sightings)
 
     if not is_her_station(shift, work) { return :not_her_station }
     if is_too_fast(shift, work) { return :worked_too_fast }
@@ -34,10 +38,18 @@ pub fn find_violation(shift: Shift, run: Run) -> Violation? {
     proof is_inside_throughout(shift, run.stops, work)
 
     // This also rules out two jobs at once, which would leave her less than no time.
-    edit seen = sightings[work.person]
+    seen = sightings[work.person]
     walk_ms = (from - seen.place).abs().ceil_div(seen.pace)
     if work.began < seen.at + walk_ms { return :no_time_to_walk }
-    seen = Sighting { pace: seen.pace, place: to, at: work.ended }
+
+    // She walks to the car, and then it carries her along more slowly than she could walk.
+    spec met = Point { place: from, at: work.began }
+    spec left = Point { place: to, at: work.ended }
+    proof walks_on(shift, run.stops, run.log[..done], work.person, seen.point(), met)
+    proof rules.line_only_pauses(run.stops, work.began, work.ended)
+    proof walks_on(shift, run.stops, run.log[..done], work.person, met, left)
+
+    sightings[work.person] = Sighting { pace: seen.pace, place: to, at: work.ended }
   }
 
   none
@@ -93,9 +105,24 @@ fn is_too_fast(shift: Shift, work: Work) -> Bool {
 }
 
 // Where someone was when she was last known to be free.
-data Sighting { pace: Int, place: Int, at: Int = 0 }
+data Sighting { pace: Pace, place: Int, at: Int = 0 }
+
+spec fn Sighting.point(self) -> Point { Point { place: @place, at: @at } }
+
+spec fn are_possible(shift: Shift, stops: [Stop], log: [Work], sightings: [Sighting]) -> Bool {
+  every person, seen in sightings {
+    seen.pace == rules.pace_of(shift, person)
+      and rules.could_be_at(shift, stops, log, person, seen.point())
+  }
+}
 
 fn first_sightings(shift: Shift) -> List<Sighting> {
+  claim every person, seen in result {
+    seen.pace == rules.pace_of(shift, person)
+      and seen.place == rules.starting_place(shift, person)
+      and seen.at == 0
+  }
+
   var sightings =
     shift.line.stations.map(station => Sighting { pace: station.pace, place: station.start })
   for index, relief in shift.line.relief {
@@ -103,23 +130,4 @@ fn first_sightings(shift: Shift) -> List<Sighting> {
   }
 
   sightings
-}
-
-// It's enough to look at where the work began and ended.
-proof fn is_inside_throughout(shift: Shift, stops: [Stop], work: Work) {
-  require rules.stops_are_in_order(stops), work.station < shift.line.stations.size
-  require rules.car_place(shift.line.cycle_ms, stops, work.job.slot, work.began)
-    >= shift.line.stations[work.station].start
-  require rules.car_place(shift.line.cycle_ms, stops, work.job.slot, work.ended)
-    <= shift.line.stations[work.station].end
-  claim rules.stays_inside_station(shift, stops, work)
-
-  prove every now in work.began..=work.ended {
-    work.began - rules.stopped_by(stops, work.began)
-      <= now - rules.stopped_by(stops, now)
-      <= work.ended - rules.stopped_by(stops, work.ended)
-  } by {
-    rules.line_only_pauses(stops, work.began, now)
-    rules.line_only_pauses(stops, now, work.ended)
-  }
 }

@@ -41,6 +41,19 @@ test "arriving a millisecond too soon, or doing two jobs at once, is caught" {
   expect audit_after("", (edit run) => run.log[2].move_by(-1)) == :no_time_to_walk
 }
 
+test "a relief worker has to walk from her post, at her own speed" {
+  entries = "station A: length 100 m, walk 9 m/s\ntask T: time 1 s\nrelief Ana: walk 0.9 m/s, at A"
+  shift = shift_of(entries, "P")
+  var run = Simulator(shift, 1).run(1, keeps_log: true)
+
+  // She's 50 m from the car, and they close in at 1 m/s.
+  run.log[0].person = 1
+  run.log[0].move_by(50_000)
+  expect find_violation(shift, run) is none
+  run.log[0].move_by(-1)
+  expect find_violation(shift, run) == :no_time_to_walk
+}
+
 // Audits a run whose only job, at B, is put down to someone else. Everyone has time to walk there.
 fn audit_if_done_by(person: Size, post: Str) -> Violation? {
   entries = """

@@ -6,6 +6,7 @@ import ./simulation { Run, Stop, Work }
 pub spec fn are_kept(shift: Shift, run: Run) -> Bool {
   stops_are_in_order(run.stops)
     and each_task_is_done_once(shift, run.log)
+    and everyone_has_time_to_walk(shift, run.stops, run.log)
     and every work in run.log { is_done_properly(shift, run.stops, work) }
 }
 
@@ -26,6 +27,49 @@ pub spec fn is_required(shift: Shift, station: Int, job: Job) -> Bool {
   task = tasks.get(job.task) else return false
   (every option in task.needs { car.options.has(option) })
     and every option in car.options { not task.excludes.has(option) }
+}
+
+// Everyone walks to her work from where she began the shift. Of any two jobs that she does, she
+// finishes one, and then walks to the other.
+pub spec fn everyone_has_time_to_walk(shift: Shift, stops: [Stop], log: [Work]) -> Bool {
+  every index, work in log {
+    could_be_at(shift, stops, log[..index], work.person, beside_car(shift, stops, work, work.began))
+  }
+}
+
+// A place at a time.
+pub spec data Point { place: Int, at: Int }
+
+pub spec fn beside_car(shift: Shift, stops: [Stop], work: Work, at: Int) -> Point {
+  Point { place: car_place(shift.line.cycle_ms, stops, work.job.slot, at), at }
+}
+
+// Whether someone could be at this point, and free, after all of her work in the log.
+pub spec fn could_be_at(shift: Shift, stops: [Stop], log: [Work], person: Int, to: Point) -> Bool {
+  pace = pace_of(shift, person)
+  can_walk(pace, Point { place: starting_place(shift, person), at: 0 }, to) and every work in log {
+    if work.person == person {
+      can_walk(pace, beside_car(shift, stops, work, work.ended), to)
+    }
+  }
+}
+
+pub spec fn can_walk(pace: Int, from: Point, to: Point) -> Bool {
+  from.at <= to.at and (to.place - from.place).abs() <= pace * (to.at - from.at)
+}
+
+pub spec fn pace_of(shift: Shift, person: Int) -> Int {
+  if shift.line.stations.get(person) is some(station) { return station.pace }
+  shift.line.relief.get(person - shift.line.stations.size)?.pace else 0
+}
+
+// A worker begins at the start of her station, and a relief worker halfway along hers.
+pub spec fn starting_place(shift: Shift, person: Int) -> Int {
+  stations = shift.line.stations
+  if stations.get(person) is some(own) { return own.start }
+  some(some(post)) = shift.posts.get(person - stations.size) else return 0
+  station = stations.get(post.at) else return 0
+  (station.start + station.end) / 2
 }
 
 pub spec fn is_done_properly(shift: Shift, stops: [Stop], work: Work) -> Bool {
@@ -86,4 +130,10 @@ pub proof fn line_only_pauses(stops: [Stop], from: Int, to: Int) {
     prove stopped_by(earlier, to) == stopped_by(earlier, until)
     line_only_pauses(earlier, from, until)
   }
+}
+
+// The harm that the walking rule is there to prevent.
+pub proof fn nobody_does_two_jobs_at_once(shift: Shift, run: Run, person: Size, now: Int) {
+  require are_kept(shift, run)
+  claim run.log.count(work => work.person == person and work.began <= now < work.ended) <= 1
 }
