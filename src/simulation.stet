@@ -24,7 +24,7 @@ pub data Run { stops: List<Stop> = [], calls: List<Call> = [], log: List<Work> =
 pub fn Run.stopped_ms(self) -> Int { @stops.sum(stop => stop.ms) }
 
 // A shift with each station's jobs worked out, ready for any number of runs.
-pub type Simulator { pub readonly shift: read Shift, seed: Int, jobs: List<List<Job>> }
+pub type Simulator { pub readonly shift: read Shift, pub readonly seed: Int, jobs: List<List<Job>> }
 
 pub fn Simulator.new(shift: Shift, seed: Int) -> Simulator {
   Simulator {
@@ -35,6 +35,8 @@ pub fn Simulator.new(shift: Shift, seed: Int) -> Simulator {
 }
 
 pub fn Simulator.run(self, number: Int, keeps_log: Bool = false) -> Run {
+  claim every work in result.log { takes_its_drawn_time(@shift, @seed, number, work) }
+
   line = @shift.line
   var people = line.stations.map(station => Person(station.pace, station.start))
   for index, relief in line.relief { people.push(Person(relief.pace, @shift.relief_home(index))) }
@@ -56,6 +58,35 @@ pub fn Simulator.run(self, number: Int, keeps_log: Bool = false) -> Run {
   take floor.run
 }
 
+// A job's time follows its car's id, and not the car's slot or who does the work.
+pub spec fn takes_its_drawn_time(shift: Shift, seed: Int, number: Int, work: Work) -> Bool {
+  car = shift.cars.get(work.job.slot) else return false
+  has_luck(shift, Luck(seed, number, car.id), work)
+}
+
+spec fn has_luck(shift: Shift, luck: Luck, work: Work) -> Bool {
+  station = shift.line.stations.get(work.station) else return false
+  task = station.tasks.get(work.job.task) else return false
+  work.ended - work.began
+    == luck.task_ms(work.station, work.job.task, task.standard_ms, shift.line.variation)
+}
+
+// However the cars are ordered and the relief workers posted, a task takes as long on the same car.
+pub proof fn no_change_speeds_up_a_task(before: Simulator, after: Simulator, number: Int) {
+  require before.shift.line == after.shift.line and before.seed == after.seed
+  claim if before.run(number, true) returns first and after.run(number, true) returns second {
+    every was in first.log {
+      every now in second.log {
+        if was.station == now.station
+            and was.job.task == now.job.task
+            and before.shift.cars[was.job.slot].id == after.shift.cars[now.job.slot].id {
+          now.ended - now.began == was.ended - was.began
+        }
+      }
+    }
+  }
+}
+
 // A call stays open until every task on its car has been begun.
 data OpenCall { visit: Visit, helper: Size? = none }
 
@@ -73,6 +104,9 @@ type Floor {
   open_calls: List<OpenCall> = [],  // oldest first
   run: Run = Run {},
 }
+  claim every work in @run.log {
+    @luck.get(work.job.slot) is some(luck) and has_luck(@shift, luck, work)
+  }
 
 fn Floor.waiting_jobs(self, station: Size) -> [Job] { @jobs[station][@jobs_begun[station]..] }
 

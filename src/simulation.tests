@@ -1,4 +1,4 @@
-import ./fixtures { roof, shift_of }
+import ./fixtures { random_shift, roof, shift_of }
 
 fn run_of(entries: Str, sequence: Str) -> Run {
   Simulator(shift_of(entries, sequence), 1).run(1, keeps_log: true)
@@ -94,4 +94,28 @@ test "two calls at once are answered in turn, with a walk between them" {
 test "each call goes to the free relief worker who can get there first" {
   relief = "relief Ana: walk 1.1 m/s, at B, from A\nrelief Beto: walk 1.1 m/s, at A, to B"
   expect relief_work(run_of("{two_calls}\n{relief}", "SP")) == [(2, 1, 62_500), (3, 0, 62_500)]
+}
+
+// How long each job took, by its car's id, its station and its task.
+fn task_times(shift: Shift, seed: Int, number: Int) -> Map<(Text, Size, Size), Int> {
+  Map.of(Simulator(shift, seed).run(number, keeps_log: true).log, work => {
+    ((copy shift.cars[work.job.slot].id, work.station, work.job.task), work.ended - work.began)
+  })
+}
+
+test "a car's task times don't depend on its slot or on who helps" (seed: Int, number: Int) {
+  shift = random_shift(seed)
+  changed = Shift {
+    ..shift,
+    cars: shift.cars.reversed(),
+    posts: List.filled(shift.posts.size, none),
+  }
+
+  expect task_times(changed, seed, number) == task_times(shift, seed, number)
+}
+
+test "a run without a log has the same calls and stops" (seed: Int, number: Int) {
+  shift = random_shift(seed)
+  simulator = Simulator(shift, seed)
+  expect simulator.run(number) == Run { ..simulator.run(number, keeps_log: true), log: [] }
 }
