@@ -1,6 +1,7 @@
 // Adds up many runs of a shift.
 import parallel
 import ./audit
+import ./rules
 import ./shift { Shift }
 import ./simulation { Run, Simulator }
 
@@ -21,12 +22,12 @@ pub data Hotspot {
   sum_of_times: Int = 0,
 }
 
-// Its totals are over all of the runs.
-pub data Forecast {
-  shift: Shift,
-  sampling: Sampling,
-  stations: List<StationTotals>,
-  relief: List<ReliefTotals>,
+// Its totals are over all of the runs. Other modules can only get one from `Forecast.new`.
+pub type Forecast {
+  pub readonly shift: Shift,
+  pub readonly sampling: Sampling,
+  pub readonly stations: List<StationTotals>,
+  pub readonly relief: List<ReliefTotals>,
   hotspots: Map<(Size, Size), Hotspot> = Map(),
   stopped_ms_by_run: List<Int> = [],
 }
@@ -34,6 +35,7 @@ pub data Forecast {
 // Every run that the supervisor is told about comes from here.
 pub fn audited_run(simulator: Simulator, number: Int) -> Run {
   claim audit.find_violation(simulator.shift, result) is none
+  claim rules.are_kept(simulator.shift, result) and result == simulator.run(number, keeps_log: true)
 
   run = simulator.run(number, keeps_log: true)
   if audit.find_violation(simulator.shift, run) is some(violation) {
@@ -44,6 +46,13 @@ pub fn audited_run(simulator: Simulator, number: Int) -> Run {
 }
 
 pub fn Forecast.new(shift: Shift, sampling: Sampling) -> Forecast {
+  // It's made of the seed's runs from 1 up, and each of them kept the rules.
+  claim result.stopped_ms_by_run.size == sampling.runs
+  claim every index, ms in result.stopped_ms_by_run {
+    run = Simulator(shift, sampling.seed).run(index + 1, keeps_log: true)
+    rules.are_kept(shift, run) and ms == run.stops.sum(stop => stop.ms)
+  }
+
   simulator = Simulator(shift, sampling.seed)
   runs = parallel.filled_by(sampling.runs, index => {
     // Whole logs would take too much memory, so only the relief workers' part is kept.
@@ -58,7 +67,15 @@ pub fn Forecast.new(shift: Shift, sampling: Sampling) -> Forecast {
     relief: List.filled(shift.line.relief.size, ReliefTotals {}),
   }
 
-  for run in runs { forecast.add(run) }
+  for done, run in runs {
+    invariant forecast.stopped_ms_by_run.size == done
+    invariant every index, ms in forecast.stopped_ms_by_run {
+      ms == runs[index].stops.sum(stop => stop.ms)
+    }
+
+    forecast.add(run)
+  }
+
   forecast
 }
 

@@ -1,4 +1,4 @@
-import ./fixtures { roof, shift_of }
+import ./fixtures { random_shift, roof, shift_of }
 
 const ten_runs = Sampling { seed: 1, runs: 10 }
 
@@ -31,6 +31,44 @@ test "runs differ, the seed decides how, and a bad day is the ninth of ten" {
   expect forecast == Forecast(shift, ten_runs)
   expect forecast.stopped_ms() != Forecast(shift, Sampling { seed: 2, runs: 10 }).stopped_ms()
   expect forecast.stopped_ms_by_run.count(ms => ms > forecast.bad_day_ms()) == 1
+}
+
+test "every total is what a plain count of the runs gives" (seed: Int) {
+  shift = random_shift(seed)
+  runs = [1, 2, 3].map(number => Simulator(shift, seed).run(number, keeps_log: true))
+  forecast = Forecast(shift, Sampling { seed, runs: 3 })
+  stops = runs.flat_map(run => run.stops)
+  expect forecast.stops() == stops.size and forecast.stopped_ms() == stops.sum(stop => stop.ms)
+
+  for station in 0..shift.line.stations.size {
+    here = stops.filter(stop => stop.station == station)
+    expect forecast.stations[station] == StationTotals {
+      calls: runs.sum(run => run.calls.count(call => call.station == station)),
+      cars_helped: runs.sum(run => cars_helped(run, station)),
+      stops: here.size,
+      stopped_ms: here.sum(stop => stop.ms),
+    }
+  }
+
+  for relief in 0..shift.line.relief.size {
+    person = shift.line.stations.size + relief
+    hers = runs.flat_map(run => run.log).filter(work => work.person == person)
+    expect forecast.relief[relief]
+      == ReliefTotals { tasks: hers.size, worked_ms: hers.sum(work => work.ended - work.began) }
+  }
+
+  expect forecast.costliest_first().sum(hotspot => hotspot.stops) == stops.size
+  for hotspot in forecast.costliest_first() {
+    here = stops.filter(stop => stop.station == hotspot.station and stop.slot == hotspot.slot)
+    expect hotspot.stops == here.size and hotspot.stops <= runs.size
+    expect hotspot.stopped_ms == here.sum(stop => stop.ms)
+    expect hotspot.sum_of_times == here.sum(stop => stop.at)
+  }
+}
+
+fn cars_helped(run: Run, station: Size) -> Int {
+  help = run.log.filter(work => work.station == station and work.person != station)
+  Set.of(help.map(work => work.job.slot)).size
 }
 
 fn losing(stopped_ms_by_run: [Int]) -> Forecast {
