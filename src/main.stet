@@ -69,6 +69,11 @@ fn read_shift(line: cli.File, sequence: cli.File) -> Shift {
 }
 
 fn trace_station(shift: Shift, name: Str, options: TraceOptions, seed: Int) -> Text {
+  // It charts the run that has this number in a forecast.
+  claim before trace_report.text(charted, run, _, _) {
+    charted == shift and run == Simulator(shift, seed).run(options.run, keeps_log: true)
+  }
+
   station = shift.line.stations.find_where(each => is_same_name(each.name, name))
     else fail Refusal { message: "there's no station named `{name}`" }
   around = options.around.map(id => {

@@ -1,6 +1,7 @@
 // These tests run the real main on a simulated machine.
 import server/scenarios { CommandResult, read_file_bytes, run_command, write_file }
-import ./fixtures { cars_csv, roof }
+import ./fixtures { cars_csv, roof, shift_of }
+import ./wording
 
 const line_text = """
   line: cycle 60 s, spacing 6 m, variation 0%
@@ -15,6 +16,7 @@ fn with_files(scene: fn()) {
     files: [
       ("line", line_text),
       ("posted", "{line_text}\nrelief Ana: walk 1.4 m/s, at Roof"),
+      ("varied", line_text.replace("variation 0%", "variation 3%")),
       ("cars", cars_csv("sSSPPP")),
       ("typo", "car,options,locked\nA,sunrof,\n"),
     ],
@@ -133,6 +135,21 @@ test "trace can show just the cars around one" with scenarios {
     expect run_command("trace line cars Doors") == refused("there's no station named `Doors`")
     expect run_command("trace line cars Roof --around Z")
       == refused("there's no car `Z` in the sequence")
+  })
+}
+
+test "trace shows the forecast's run of the same number and seed" with scenarios {
+  // At 3%, only the third sunroof can stop the line, so a run adds just that stop to a forecast.
+  shift = shift_of(roof, "sSSPPP", variation: 3)
+  totals = [1, 2, 3].map(runs => Forecast(shift, Sampling { seed: 7, runs }).stopped_ms())
+  stops = [totals[0], totals[1] - totals[0], totals[2] - totals[1]].map(ms => wording.mean_time(ms))
+  expect Set.of(stops).size == 3
+
+  with_files(() => {
+    for (option, index) in [("", 0), ("--run 1", 0), ("--run 2", 1), ("--run 3", 2)] {
+      chart = run_command("trace varied cars Roof --seed 7 {option}").stdout
+      expect chart.count("stop of") == 1 and chart.contains("stop of {stops[index]}\n")
+    }
   })
 }
 

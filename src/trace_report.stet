@@ -2,6 +2,7 @@
 import unicode { format_table }
 import ./history { History }
 import ./line { Station }
+import ./rules
 import ./shift { Shift }
 import ./simulation { Run, Work }
 import ./wording { clock, mean_time }
@@ -16,6 +17,8 @@ data Passage { work: List<Work> = [], has_call: Bool = false, stopped_ms: Int = 
 
 // Charts the cars near the slot `around`, or else all of them.
 pub fn text(shift: Shift, run: Run, station_index: Size, around: Size?) -> Text {
+  proved require rules.are_kept(shift, run)
+
   station = shift.line.stations[station_index]
   history = History(shift.line.cycle_ms, run.stops)
   ruler = "|start{"end".pad_start(chart_width - "start".size)}|"
