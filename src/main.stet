@@ -16,7 +16,7 @@ import ./trace_report
 import ./trials
 
 // Only the trials, whose figures aren't reported, may skip the audit.
-claim never uses Simulator.run except [forecast.audited_run, trials.runs]
+claim never uses Simulator.run except [forecast.audited_run, trials.trial_run]
 
 // Predicts where an assembly line will stop. LINE describes the stations, their tasks and the
 // relief workers. CARS is the shift's sequence, as a CSV with the columns car, options and locked.

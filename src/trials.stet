@@ -12,7 +12,14 @@ const finalist_count = 4
 
 pub fn runs(shift: Shift, seed: Int, count: Size = full_runs) -> List<Run> {
   simulator = Simulator(shift, seed)
-  parallel.filled_by(count, index => simulator.run(-1 - index))
+  parallel.filled_by(count, index => trial_run(simulator, index))
+}
+
+fn trial_run(simulator: Simulator, index: Size) -> Run {
+  // It's never one of the runs that are reported, which are numbered from 1.
+  claim before Simulator.run(_, number, _) { number < 1 }
+
+  simulator.run(-1 - index)
 }
 
 fn stopped_ms(shift: Shift, seed: Int, count: Size) -> Int {
