@@ -25,6 +25,19 @@ pub fn Plan.new(shift: Shift, sampling: Sampling, limits: SwapLimits) -> Plan {
   claim result.planned.stopped_ms() + result.order.swaps.size * sampling.runs * 1000
     <= result.entered.stopped_ms()
 
+  // The posts come first, on the entered sequence, and only change if that loses less time.
+  claim result.posted.shift.line == shift.line and result.posted.shift.cars == shift.cars
+  claim result.posted.sampling == sampling
+    and result.planned.shift.posts == result.posted.shift.posts
+  claim result.posted.shift.posts == shift.posts
+    or result.posted.stopped_ms() < result.entered.stopped_ms()
+
+  // Each swap saves a second a shift, and those savings add up to what's gained on top of the
+  // posts.
+  claim result.savings_ms.size == result.order.swaps.size
+  claim every saving_ms in result.savings_ms { saving_ms >= sampling.runs * 1000 }
+  claim result.savings_ms.sum() == result.posted.stopped_ms() - result.planned.stopped_ms()
+
   // Its sequence is the entered one after permitted swaps, and so no locked car has moved.
   claim result.order.entered == shift.cars and result.order.limits == limits
   claim result.planned.shift.cars == result.order.cars

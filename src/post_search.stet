@@ -12,6 +12,9 @@ pub fn improve_posts(entered: Forecast) -> Forecast {
   claim result.shift.line == entered.shift.line and result.shift.cars == entered.shift.cars
   claim result.sampling == entered.sampling and result.stopped_ms() <= entered.stopped_ms()
 
+  // Nobody is moved unless that loses less time.
+  claim result.shift.posts == entered.shift.posts or result.stopped_ms() < entered.stopped_ms()
+
   if entered.shift.posts.is_empty() { return entered }
 
   needs = station_needs(entered.shift, entered.sampling.seed)
