@@ -13,9 +13,33 @@ test "a spreadsheet's export is read" {
   ]
 }
 
+type LockWord = Int where 0 <= it < 8
+data Row { has_sunroof: Bool, has_tow: Bool, lock: LockWord, is_after_gap: Bool }
+
+test "each row becomes one car, in order, with its options and its lock" (
+  first: Row,
+  rest: List<Row>,
+) {
+  words = ["yes", " YES ", "si", "Sí", "si\u{301}", "no", "No", ""]
+  var text = "car,options,locked\n", expected = List<Car>()
+  for index, row in [first] + rest {
+    var options = List<Text>()
+    if row.has_sunroof { options.push("sunroof") }
+    if row.has_tow { options.push("tow") }
+    if row.is_after_gap { text.add(",,\n") }
+
+    id = "K{1000 - index}"
+    text.add("{id},{options.reversed().join(" ")},{words[row.lock]}\n")
+    expected.push(Car { id, options, is_locked: row.lock < 5 })
+  }
+
+  expect parse(text, known) == expected
+}
+
 test "a mistake in a row is reported with its line" {
   (row, message) = each(
     (",tow,", "the car has no id"),
+    (",,yes", "the car has no id"),
     ("B\u{1b},,", "the car's id has a control character"),
     ("a,,", "`a` is listed twice"),
     ("B,sunrof,", "`sunrof` isn't in the line's `options:`"),
@@ -30,4 +54,9 @@ test "a file needs its columns, whole rows and a car" {
   expect mistake_in("car,options,locked\nA,tow,sunroof,yes")?.line_number == 2
   expect mistake_in("car,options,locked\n")?.message == "there are no cars"
   expect mistake_in("") is not none
+}
+
+test "a lock can't be lost to a second column of that name, or to a short row" {
+  expect mistake_in("car,options,locked,Locked\nA,,,yes")?.line_number == 1
+  expect mistake_in("car,options,locked\nA,tow")?.line_number == 2
 }

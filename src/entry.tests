@@ -23,6 +23,24 @@ test "a number has to be in range" {
   }
 }
 
+test "each range takes in its ends, and not a thousandth more" {
+  (quantity, below, low, high, above) = each(
+    (Quantity.cycle, "0.999 s", "1 s", "3600 s", "3600.001 s"),
+    (Quantity.task_time, "0.099 s", "0.1 s", "3600 s", "3600.001 s"),
+    (Quantity.length, "0.999 m", "1 m", "100 m", "100.001 m"),
+    (Quantity.margin, "-0.001 m", "0 m", "100 m", "100.001 m"),
+    (Quantity.speed, "0.099 m/s", "0.1 m/s", "10 m/s", "10.001 m/s"),
+    (Quantity.variation, "-0.001%", "0%", "90%", "90.001%"),
+  )
+  for value in [low, high] {
+    expect only_entry("x: n {value}").thousandths("n", quantity) succeeds
+  }
+
+  for value in [below, above] {
+    expect only_entry("x: n {value}").thousandths("n", quantity) fails Mistake { .. }
+  }
+}
+
 test "mistakes in the syntax are named" {
   expect entries("\nstation Doors") fails Mistake { line_number: some(2), .. }
   expect entries("a\u{1b}b:") fails Mistake { message: "there's a control character here", .. }

@@ -9,9 +9,24 @@ pub data LineFile { line: Line, posts: List<Post?> }
 // The conveyor's speed, which turns meters into the simulation's distances.
 data Conveyor { cycle_ms: Int, spacing_mm: Int }
 
-fn Conveyor.distance(self, mm: Int) -> Int { mm * @cycle_ms / @spacing_mm * conveyor_pace }
+fn Conveyor.distance(self, mm: Int) -> Int {
+  // It's rounded down, to a whole millisecond of the conveyor's travel.
+  claim result % 1000 == 0
+  claim if mm >= 0 and @cycle_ms > 0 and @spacing_mm > 0 {
+    result * @spacing_mm <= mm * @cycle_ms * 1000 < (result + 1000) * @spacing_mm
+  }
+
+  mm * @cycle_ms / @spacing_mm * conveyor_pace
+}
 
 fn read_pace(entry: Entry, conveyor: Conveyor) -> Pace {
+  // It's rounded down, so nobody is taken to walk faster than was entered.
+  claim if succeeds and conveyor.spacing_mm > 0 {
+    result * conveyor.spacing_mm
+      <= entry.thousandths("walk", :speed) * conveyor.cycle_ms
+      < (result + 1) * conveyor.spacing_mm
+  }
+
   mm_per_second = entry.thousandths("walk", :speed)
   Pace.of(mm_per_second * conveyor.cycle_ms / conveyor.spacing_mm)
     else fail entry.mistake("`walk` has to be faster than the line moves")

@@ -21,6 +21,19 @@ test "a line is read in the simulation's units" {
   ]
 }
 
+test "lengths and speeds that don't come out even are rounded down" {
+  header = "line: cycle 50 s, spacing 7 m, variation 0%"
+  station = parse("{header}\nstation A: length 8 m, walk 1 m/s").line.stations[0]
+  expect station.end == 57_142_000 and station.pace == 7142
+}
+
+test "a name matches whatever its case, and however its accent was typed" {
+  station = "station Suspensión: length 6 m, walk 1 m/s"
+  file =
+    parse("{top}\n{station}\nrelief Ana: walk 1 m/s, at {each("SUSPENSIÓN", "suspensio\u{301}n")}")
+  expect file.posts == [Post { at: 2, first: 2, last: 2 }]
+}
+
 test "a relief worker may have no post, one station or several" {
   file = parse("""
     {top}
