@@ -120,6 +120,13 @@ pub fn Forecast.clearly_beats(self, other: Forecast) -> Bool {
 
 // The stopped time that nine runs in ten don't exceed.
 pub fn Forecast.bad_day_ms(self) -> Int {
+  // It's the least such time.
+  claim if @stopped_ms_by_run.size == @sampling.runs {
+    @stopped_ms_by_run.count(ms => ms < result) * 10
+      < @sampling.runs * 9
+      <= @stopped_ms_by_run.count(ms => ms <= result) * 10
+  }
+
   @stopped_ms_by_run.sorted()[(@sampling.runs * 9).ceil_div(10) - 1]
 }
 

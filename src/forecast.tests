@@ -75,6 +75,10 @@ fn losing(stopped_ms_by_run: [Int]) -> Forecast {
   Forecast { ..Forecast(shift_of(roof, "P"), Sampling { seed: 1, runs: 4 }), stopped_ms_by_run }
 }
 
+test "with fewer than ten runs, a bad day is the worst" {
+  expect losing([10, 90, 10, 50]).bad_day_ms() == 90
+}
+
 test "a steady saving is clear, and the same saving from one lucky run isn't" {
   before = losing([10, 50, 10, 90])
   expect losing([8, 48, 8, 88]).clearly_beats(before)

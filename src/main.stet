@@ -90,6 +90,15 @@ fn trace_station(shift: Shift, name: Str, options: TraceOptions, seed: Int) -> T
 }
 
 fn report(arguments: Arguments) -> Text {
+  // A plan is made with the seed, the runs and the limits that were asked for.
+  claim before Plan.new(_, sampling, limits) {
+    arguments.command is :plan(_, _, asked)
+      and sampling.seed == arguments.seed
+      and sampling.runs == asked.runs
+      and limits.count == asked.swaps
+      and limits.reach == asked.reach
+  }
+
   seed = arguments.seed
   match arguments.command {
     :forecast(line, sequence, options) => {

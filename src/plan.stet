@@ -3,18 +3,32 @@ import ./forecast { Forecast, Sampling }
 import ./post_search { improve_posts }
 import ./resequencing { Resequencing, SwapLimits }
 import ./shift { Shift }
-import ./swap_search { promising_swaps }
+import ./swap_search { changes_the_work, promising_swaps }
 
 // Pulling two cars out of the sequence isn't worth it for less than this in a shift.
 pub const least_saving_ms = 1000
 
-pub data Plan {
-  entered: Forecast,
-  posted: Forecast,   // with the new posts, before any swap
-  planned: Forecast,  // with the new posts and every swap
-  order: Resequencing,
-  savings_ms: List<Int>,  // what each swap adds to those before it, over all of the runs
+pub type Plan {
+  pub readonly entered: Forecast,
+  pub readonly posted: Forecast,   // with the new posts, before any swap
+  pub readonly planned: Forecast,  // with the new posts and every swap
+  pub readonly order: Resequencing,
+  pub readonly savings_ms: List<Int>,  // what each swap adds to those before it, over all the runs
 }
+  // The posts come first, on the entered sequence, and only change if that loses less time.
+  claim @posted.shift.line == @entered.shift.line and @posted.shift.cars == @entered.shift.cars
+  claim @posted.shift.posts == @entered.shift.posts or @posted.stopped_ms() < @entered.stopped_ms()
+  claim @posted.stopped_ms() <= @entered.stopped_ms()
+
+  // The swaps then change nothing but the sequence.
+  claim @planned.shift.line == @posted.shift.line and @planned.shift.posts == @posted.shift.posts
+  claim @order.entered == @entered.shift.cars and @order.cars == @planned.shift.cars
+  claim @posted.sampling == @entered.sampling and @planned.sampling == @entered.sampling
+
+  // Each saves a second a shift, and those savings add up to what's gained on top of the posts.
+  claim @savings_ms.size == @order.swaps.size
+  claim every saving_ms in @savings_ms { saving_ms >= @entered.sampling.runs * 1000 }
+  claim @savings_ms.sum() == @posted.stopped_ms() - @planned.stopped_ms()
 
 pub fn Plan.new(shift: Shift, sampling: Sampling, limits: SwapLimits) -> Plan {
   // It's forecast with the task times and walking speeds that were entered, on the same runs.
@@ -25,22 +39,8 @@ pub fn Plan.new(shift: Shift, sampling: Sampling, limits: SwapLimits) -> Plan {
   claim result.planned.stopped_ms() + result.order.swaps.size * sampling.runs * 1000
     <= result.entered.stopped_ms()
 
-  // The posts come first, on the entered sequence, and only change if that loses less time.
-  claim result.posted.shift.line == shift.line and result.posted.shift.cars == shift.cars
-  claim result.posted.sampling == sampling
-    and result.planned.shift.posts == result.posted.shift.posts
-  claim result.posted.shift.posts == shift.posts
-    or result.posted.stopped_ms() < result.entered.stopped_ms()
-
-  // Each swap saves a second a shift, and those savings add up to what's gained on top of the
-  // posts.
-  claim result.savings_ms.size == result.order.swaps.size
-  claim every saving_ms in result.savings_ms { saving_ms >= sampling.runs * 1000 }
-  claim result.savings_ms.sum() == result.posted.stopped_ms() - result.planned.stopped_ms()
-
   // Its sequence is the entered one after permitted swaps, and so no locked car has moved.
   claim result.order.entered == shift.cars and result.order.limits == limits
-  claim result.planned.shift.cars == result.order.cars
   claim every slot, car in shift.cars {
     if car.is_locked { result.planned.shift.cars[slot] == car }
   }
@@ -56,6 +56,9 @@ pub fn Plan.new(shift: Shift, sampling: Sampling, limits: SwapLimits) -> Plan {
   }
 
   while plan.order.swaps.size < limits.count {
+    invariant plan.entered.shift == shift and plan.entered.sampling == sampling
+    invariant plan.order.limits == limits
+
     if not plan.add_swap() { break }
   }
 
@@ -64,6 +67,18 @@ pub fn Plan.new(shift: Shift, sampling: Sampling, limits: SwapLimits) -> Plan {
 
 // Adds the best swap from the trials that also pays in the forecast's own runs, if there is one.
 fn Plan.add_swap(edit self) -> Bool {
+  claim identical(@entered, old @entered) and @order.limits == old @order.limits
+
+  // Its gain isn't down to chance, or to the luck of two cars that need the same tasks.
+  claim if result {
+    @planned.clearly_beats(old @planned)
+      and @order.swaps.last() is some(swap)
+      and @order.swaps == old @order.swaps + [swap]
+      and changes_the_work(old @planned.shift, swap)
+  } else {
+    identical(self, old self)
+  }
+
   sampling = @planned.sampling
   for swap in promising_swaps(@planned.shift, @order, sampling.seed) {
     order = @order.after(swap)

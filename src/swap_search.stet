@@ -11,8 +11,12 @@ const suspects_tried = 32
 
 // Returns permitted swaps that shorten the stops in trials, best first.
 pub fn promising_swaps(shift: Shift, order: Resequencing, seed: Int) -> List<Swap> {
+  claim every swap in result { order.permits(swap) and changes_the_work(shift, swap) }
+
   var swaps = Set<Swap>(), tried = 0
   for slot in suspects(shift, order, seed) {
+    invariant every swap in swaps { order.permits(swap) and changes_the_work(shift, swap) }
+
     choices = swaps_for(slot, shift, order)
     if choices.is_empty() { continue }
     swaps.extend(choices)
@@ -22,6 +26,15 @@ pub fn promising_swaps(shift: Shift, order: Resequencing, seed: Int) -> List<Swa
 
   shortest_first = swaps.keys().sorted_by(swap => swap.second - swap.first)
   trials.improvements(shift, seed, shortest_first, swap => shift.with_cars(order.after(swap).cars))
+}
+
+// One of the two cars has a task that the other doesn't.
+pub spec fn changes_the_work(shift: Shift, swap: Swap) -> Bool {
+  first = shift.cars.get(swap.first) else return false
+  second = shift.cars.get(swap.second) else return false
+  any station in shift.line.stations {
+    any task in station.tasks { requires(first, task) != requires(second, task) }
+  }
 }
 
 // The slots of the movable cars that lead up to a stop, starting with the costliest stop.
@@ -45,6 +58,8 @@ fn suspects(shift: Shift, order: Resequencing, seed: Int) -> List<Size> {
 }
 
 fn swaps_for(slot: Size, shift: Shift, order: Resequencing) -> List<Swap> {
+  claim every swap in result { order.permits(swap) and changes_the_work(shift, swap) }
+
   var swaps = List<Swap>()
   for other, car in shift.cars {
     swap = Swap { first: min(slot, other), second: max(slot, other) }

@@ -34,6 +34,10 @@ pub fn improvements<T: Plain>(
   changes: [T],
   changed: pure fn(T) -> Shift,
 ) -> List<T> {
+  claim every change in result {
+    any given in changes { identical(given, change) }
+  }
+
   if changes.is_empty() { return [] }
 
   to_beat = stopped_ms(shift, seed, full_runs)
@@ -54,6 +58,10 @@ fn ranked<T: Plain>(
   count: Size,
   changed: pure fn(T) -> Shift,
 ) -> List<Score<T>> {
+  claim every score in result {
+    any given in changes { identical(given, score.change) }
+  }
+
   scores = parallel.map(changes, change => Score {
     change,
     stopped_ms: stopped_ms(changed(change), seed, count),
