@@ -36,8 +36,9 @@ The spec is a short brief. These are the answers that the program assumes.
   get there first. She turns back if the worker begins the car's last task before she arrives.
 - A plan chooses posts first, and then swaps. Posts only change if that loses less time.
 - A swap is only suggested if it saves at least a second a shift, and more than twice the standard
-  error of that saving. Its saving is on top of the posts and of the swaps listed above it. Cars that
-  need the same tasks are never swapped.
+  error of that saving. With `--runs 1` there's no such error, so saving a second is enough. Its saving
+  is on top of the posts and of the swaps listed above it. Cars that need the same tasks are never
+  swapped.
 - Changes are picked on trial runs of their own, and then have to pay on the reported runs too.
 - Names and car ids are compared without regard to case. Two cars can't have the same id.
 - Numbers need their unit and have at most three decimals. The cycle is 1 to 3600 s, a task 0.1 to

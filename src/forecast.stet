@@ -113,9 +113,12 @@ pub fn Forecast.clearly_beats(self, other: Forecast) -> Bool {
     @sampling.runs,
     run => F64(other.stopped_ms_by_run[run] - @stopped_ms_by_run[run]),
   )
-  total = savings.sum()
-  mean = total / F64(savings.size)
-  total > 2.0 * savings.sum(saving => (saving - mean).powi(2)).sqrt()
+  count = F64(savings.size)
+  mean = savings.sum() / count
+  if savings.size == 1 { return mean > 0.0 }
+
+  variance = savings.sum(saving => (saving - mean).powi(2)) / (count - 1.0)
+  mean > 2.0 * (variance / count).sqrt()
 }
 
 // The stopped time that nine runs in ten don't exceed.

@@ -85,3 +85,18 @@ test "a steady saving is clear, and the same saving from one lucky run isn't" {
   expect not losing([12, 55, 15, 70]).clearly_beats(before)
   expect not before.clearly_beats(before)
 }
+
+test "a clear saving is more than twice its standard error" {
+  // Savings of 1, 1, 1 and 5 have a mean of 2, and a standard error of 1.
+  before = losing([90, 90, 90, 90])
+  expect not losing([89, 89, 89, 85]).clearly_beats(before)
+  expect losing([79, 79, 79, 39]).clearly_beats(before)
+  expect not before.clearly_beats(losing([79, 79, 79, 39]))
+}
+
+test "a single run has no spread to go by, so any saving counts" {
+  one_run = Sampling { seed: 1, runs: 1 }
+  before = Forecast(shift_of(roof, "SSSP"), one_run)
+  expect Forecast(shift_of(roof, "SSPS"), one_run).clearly_beats(before)
+  expect not before.clearly_beats(before)
+}
