@@ -9,6 +9,19 @@ const line_text = """
   {roof}
   """
 
+// Roof loses 5 s on a sunroof, and 10 s on each that follows it. If Ana helps there, Glass loses
+// 10 s on the third in a row, and 15 s on the fourth.
+const two_stations = """
+  line: cycle 60 s, spacing 6 m, variation 0%
+  options: sunroof
+  station Roof: length 6 m, walk 1.1 m/s
+    task Headliner: time 40 s, with sunroof
+    task Frame: time 25 s, with sunroof
+  station Glass: length 9 m, walk 1.1 m/s
+    task Pane: time 70 s, with sunroof
+  relief Ana: walk 1.4 m/s
+  """
+
 fn with_files(scene: fn()) {
   scenarios.run(
     main,
@@ -17,6 +30,7 @@ fn with_files(scene: fn()) {
       ("line", line_text),
       ("posted", "{line_text}\nrelief Ana: walk 1.4 m/s, at Roof"),
       ("varied", line_text.replace("variation 0%", "variation 3%")),
+      ("two", two_stations),
       ("cars", cars_csv("sSSPPP")),
       ("typo", "car,options,locked\nA,sunrof,\n"),
     ],
@@ -107,6 +121,35 @@ test "plan posts a relief worker" with scenarios {
   })
 }
 
+test "plan gives the posts and each swap their own saving, and lists what's left" with scenarios {
+  expected = """
+    17 cars, one every 60.0 s. Figures are for one shift, averaged over 2 runs with seed 7.
+
+                          Stops  Time lost  9 in 10 within
+    As entered             10.0     85.0 s          85.0 s
+    With the posts          4.0     45.0 s          45.0 s
+    With posts and swaps    2.0     20.0 s          20.0 s
+
+    Post the relief workers like this
+    Relief  Post     Tasks     Working
+    Ana     at Roof   10.0  4 min 10 s
+
+    Swap these cars
+    Slot  Car  Options       Slot  Car  Options   Saves
+      10  C10  sunroof  <->    11  C11  -        15.0 s
+       3  C3   sunroof  <->     4  C4   -        10.0 s
+
+    Costliest stops that remain
+    When  Station  Slot  Car  Chance   Lasts  Pattern
+    0h10  Glass       9  C9     100%  10.0 s  sunroof, 3 in a row
+    0h18  Glass      17  C17    100%  10.0 s  sunroof, 3 in a row
+    """
+  with_files(() => {
+    write_file("bunched", cars_csv("ssSPppsssSPpppsss"))
+    expect run_command("plan two bunched --runs 2 --reach 1 --seed 7") == printed(expected)
+  })
+}
+
 test "trace charts the drift, the stop and the recovery" with scenarios {
   expected = """
     Where work is done along Roof
@@ -124,6 +167,20 @@ test "trace charts the drift, the stop and the recovery" with scenarios {
     expect run_command("trace line cars roof") == printed(expected)
     expect run_command("trace posted cars roof").stdout
       .contains("|          ###########===      |  calls, Ana takes 1 task\n")
+  })
+}
+
+test "trace shows only its own station's calls and stops, and names who helped" with scenarios {
+  with_files(() => {
+    roof_chart = run_command("trace two cars Roof").stdout
+    expect roof_chart.count("calls, stop of") == 3
+
+    glass_chart = run_command("trace two cars Glass").stdout
+    expect not glass_chart.contains("calls") and not glass_chart.contains("stop of")
+    expect glass_chart.ends_with("   -     6  C6   -        |{" ".repeat(30)}|\n")
+
+    write_file("helped", "{two_stations}\nrelief Beto: walk 1.4 m/s, at Roof")
+    expect run_command("trace helped cars Roof").stdout.count("calls, Beto takes 1 task\n") == 3
   })
 }
 

@@ -33,6 +33,11 @@ test "many stops that can't be mended don't hide one that can" {
 
 test "cars with the same tasks aren't swapped for their luck" {
   expect plan_for("SSSSSS", variation: 90).slots().is_empty()
+
+  // Here a sunroof makes no difference to the work.
+  shift = shift_of(roof.replace(", with sunroof", ""), "SPSPSP", variation: 90)
+  order = Resequencing(shift.cars, SwapLimits { count: 3, reach: 5 })
+  expect promising_swaps(shift, order, 1).is_empty()
 }
 
 test "following a plan by hand gives the forecast that it promised" (seed: Int) {

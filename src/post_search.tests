@@ -33,6 +33,12 @@ test "two are posted together if neither would gain anything alone" {
   expect posts_for([first, gap, second, ana, "relief Beto: walk 1.4 m/s"], "PS") == ["at A", "at B"]
 }
 
+test "a post is printed as the line file would give it" {
+  given = each("at Roof", "at Roof, from Far", "at Far, to Glass", "at Roof, from Far, to Glass")
+  shift = shift_of([far, roof, roof.replace("Roof", "Glass"), "{ana}, {given}"].join("\n"), "P")
+  expect wording.post(shift.line, shift.posts[0]) == given
+}
+
 test "nobody is posted or moved for nothing" {
   expect posts_for([roof, far, ana, "relief Beto: walk 1 m/s"]) == ["at Roof", "no post"]
   expect posts_for([roof, far, "{ana}, at Far"], "SPSP") == ["at Far"]
