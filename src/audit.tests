@@ -1,3 +1,4 @@
+import random
 import ./fixtures { cars_csv, random_shift, read_shift, roof, shift_of }
 import ./simulation { Simulator }
 
@@ -93,4 +94,39 @@ test "the rules hold at both ends of every range" {
     """
   shift = read_shift(text, cars_csv("PPPPP"))
   expect find_violation(shift, Simulator(shift, Int.min_value()).run(1, keeps_log: true)) is none
+}
+
+// A number with three decimals, between two bounds that are given in thousandths. It's often near
+// the lower one.
+fn odd_number(edit rng: random.Rng, low: Int, high: Int) -> Text {
+  thousandths = low + (rng.between(0, high - low) >> rng.below(14))
+  "{thousandths / 1000}.{(thousandths % 1000).zero_pad(3)}"
+}
+
+test "the rules hold for uneven numbers, and for people who barely outwalk the line" (seed: Int) {
+  var rng = random.new(seed)
+  cycle = rng.between(20, 200)
+  spacing = rng.between(1, 100)
+  slowest = max((spacing * 1001).ceil_div(cycle), 100)
+  var text = "line: cycle {cycle} s, spacing {spacing} m, variation {rng.between(0, 90)}%, "
+  text.add("margin {odd_number(edit rng, 0, 100_000)} m\noptions: sunroof\n")
+
+  for station in 0..5 {
+    length = odd_number(edit rng, 1000, 100_000)
+    walk = odd_number(edit rng, slowest, 10_000)
+    text.add("station S{station}: length {length} m, walk {walk} m/s\n")
+    for task in 0..rng.below(5) {
+      condition = if rng.chance(0.3) { "with sunroof" } else { "" }
+      text.add("task T{task}: time {odd_number(edit rng, 100, 3_600_000)} s, {condition}\n")
+    }
+  }
+
+  for relief in 0..rng.below(4) {
+    at = rng.below(5)
+    post = "at S{at}, from S{rng.between(0, at)}, to S{rng.between(at, 4)}"
+    text.add("relief R{relief}: walk {odd_number(edit rng, slowest, 10_000)} m/s, {post}\n")
+  }
+
+  shift = read_shift(text, cars_csv("SSPSPPSSSP".repeat(4)))
+  expect find_violation(shift, Simulator(shift, seed).run(1, keeps_log: true)) is none
 }
