@@ -18,6 +18,10 @@ import ./trials
 // Only the trials, whose figures aren't reported, may skip the audit.
 claim never uses Simulator.run except [forecast.audited_run, trials.trial_run]
 
+// The same files and seed always give the same answer.
+claim never uses Clock
+claim never uses Random
+
 // Predicts where an assembly line will stop. LINE describes the stations, their tasks and the
 // relief workers. CARS is the shift's sequence, as a CSV with the columns car, options and locked.
 data Arguments {
