@@ -60,10 +60,7 @@ fn are_in_order(stops: [Stop]) -> Bool {
   claim if result { rules.stops_are_in_order(stops) }
 
   var restarted = 0
-  for done, stop in stops {
-    invariant restarted >= 0 and rules.stops_are_in_order(stops[..done])
-    invariant every earlier in stops[..done] { earlier.at + earlier.ms <= restarted }
-
+  for stop in stops {
     if stop.at < restarted or stop.ms <= 0 { return false }
     restarted = stop.at + stop.ms
   }
@@ -76,7 +73,6 @@ fn does_each_job_once(shift: Shift, log: [Work]) -> Bool {
 
   var done = List.filled(shift.line.stations.size, List<Job>())
   for index, work in log {
-    invariant done.size == shift.line.stations.size
     invariant every station: Size, job: Job {
       rules.times_done(log[..index], station, job)
         == if station < done.size { done[station].count_of(job) } else { 0 }

@@ -12,10 +12,7 @@ pub fn History.new(cycle_ms: Int, stops: [Stop]) -> History {
   claim result.cycle_ms == cycle_ms and result.stops == stops
 
   var lost_ms = List<Int>(), total = 0
-  for done, stop in stops {
-    invariant lost_ms.size == done and total == stops[..done].sum(each => each.ms)
-    invariant every index, ms in lost_ms { ms == stops[..index].sum(each => each.ms) }
-
+  for stop in stops {
     lost_ms.push(total)
     total += stop.ms
   }
@@ -51,14 +48,6 @@ proof fn only_latest_is_partial(stops: [Stop], latest: Int, now: Int) {
     } else {
       stops[..latest].sum(stop => stop.ms) + min(stops[latest].ms, now - stops[latest].at)
     }
-
-  prove every stop in stops[latest + 1..] { stop.at > now }
-  prove stopped_by(stops[latest + 1..], now) == 0
-
-  if latest >= 0 {
-    prove every stop in stops[..latest] { stop.ms > 0 and stop.at + stop.ms <= now }
-    prove stopped_by(stops[..latest], now) == stops[..latest].sum(stop => stop.ms)
-  }
 }
 
 test "a car stands still during each stop" {

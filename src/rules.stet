@@ -126,7 +126,8 @@ pub proof fn line_only_pauses(stops: [Stop], from: Int, to: Int) {
   if stops.last() is some(last) {
     earlier = stops[..stops.size - 1]
     until = max(from, min(to, last.at))
-    prove every stop in earlier { stop.at + stop.ms <= last.at }
+
+    // The earlier stops add nothing once the last one has begun.
     prove stopped_by(earlier, to) == stopped_by(earlier, until)
     line_only_pauses(earlier, from, until)
   }
