@@ -16,10 +16,11 @@ The spec is a short brief. These are the answers that the program assumes.
 ## Rules that must always hold
 1. Every car gets each task that it requires exactly once, and no other task.
 2. Nobody works outside a station: if a car reaches the end unfinished, the whole line stops.
-3. A relief worker helps at one station at a time, and has to walk there.
+3. A relief worker helps at one station at a time, and has to walk there. She only helps where her
+   post covers, and a station's worker keeps to her own.
 4. A suggested swap never moves a locked car, and no car is lost or built twice.
 5. No suggestion assumes that anyone works or walks faster.
-6. A plan is never forecast to stop the line for longer than the shift as I entered it.
+6. A plan is never forecast to stop the line for longer than the shift as it was entered.
 7. The same files and seed always give the same answer.
 
 ## Other rules
@@ -44,3 +45,5 @@ The spec is a short brief. These are the answers that the program assumes.
 - Numbers need their unit and have at most three decimals. The cycle is 1 to 3600 s, a task 0.1 to
   3600 s, a station or the spacing 1 to 100 m, the margin up to 100 m and the variation up to 90%.
   Walking is 0.1 to 10 m/s, and has to be faster than the line.
+- A length is rounded down to a millisecond of the conveyor's travel, and a walking speed to a
+  thousandth of the conveyor's speed.

@@ -133,19 +133,43 @@ K102,,
 ## What's proved, and what isn't
 **Proved,** for every shift once it has been read:
 - A plan's sequence has the same cars as yours, with each locked car in its slot. It differs only by
-  the plan's swaps, which keep to their number and reach, and move no car twice.
+  the plan's swaps, which keep to `--swaps` and `--reach`, and move no car twice.
 - A plan keeps your line's task times and walking speeds. Its forecast of time lost is no more than
   that of the shift as entered. That's about the simulated runs, and not a promise for a real shift.
-- A station's work list has each task that a car requires exactly once, and nothing else.
-- A drawn task time is within the variation that you entered.
+- Posts only change if that loses less time. Each swap is between cars with different tasks, and saves
+  at least a second a shift. Those savings add up to what the plan gains on top of its posts.
+- Each swap has passed the test for a gain that's more than chance. That test's arithmetic is only
+  tested. The trials that pick changes never use the number of a reported run.
+- In a reported run, a task takes as long on a car wherever that car is in the sequence, and whoever
+  does it. That time is within the variation that you entered.
+- A forecast's time lost comes from the seed's runs 1 to `--runs`, and `trace --run N` is drawn from
+  run N.
 - The time worked out for meeting a car is the first millisecond at which someone could have walked
-  to it. Using that time correctly in a run is checked and tested, as below.
+  to it.
+- Converting a length or a walking speed to the simulation's units rounds it down, by less than a
+  millisecond of the conveyor's travel or a thousandth of its speed.
 
-**Checked at run time,** on every run that a report is based on: each listed task was done exactly
-once, inside its station, and no faster than the variation allows, by someone who was doing nothing
-else and had time to walk there. If that check fails, the command stops with no report.
+**Checked at run time,** by an audit of each run in a forecast, a plan's figures or a trace:
+- Every car gets each task that it requires exactly once, and no other task.
+- The car is inside the station for the whole of a task, which goes no faster than the variation
+  allows.
+- Nobody does two tasks at once. Everyone has time to walk, at her own speed, from where she began the
+  shift and from each task to the next.
+- A station's worker works only there, and a relief worker only where her post covers.
 
-**Only tested:** reading the files, the reports and their totals, when workers call, who answers, when
-the line stops, that a seed repeats, and how good the plans are. Whole runs are compared with a
-separate model that moves everyone a millisecond at a time. A script follows a printed plan by hand,
-and checks that it gets the promised forecast.
+It's proved that a run which passes the audit keeps these rules, as src/rules.stet states them, and
+that no forecast or trace is made from a run that breaks one. It isn't proved that the simulation
+always passes, or always finishes. If a run fails the audit, the command stops with no report. Trial
+runs aren't audited, and none of their figures are printed.
+
+**Checked by the compiler:** the program uses no clock, and no randomness but the seed's.
+
+**Only tested:**
+- Reading the files, including which cars are locked.
+- That simulated runs pass the audit, and that trials behave as reported runs do.
+- When workers call, who answers, that she only sets off once she's called, and that the line stops
+  no longer than it has to. Whole runs are compared with a separate model that moves everyone a
+  millisecond at a time.
+- A forecast's other totals, and the printed reports. One script compares this page's examples with
+  the program. Another follows a printed plan by hand, and checks that it gets the promised forecast.
+- That task times follow their distribution, and how good the plans are.
