@@ -1,4 +1,4 @@
-import ./fixtures { roof, shift_of }
+import ./fixtures { read_shift, roof, shift_of }
 import ./forecast { Sampling }
 
 fn pattern_at_end(sequence: Str) -> Text {
@@ -9,6 +9,27 @@ expect pattern_at_end("PSSSSSS") == "sunroof, 6 in a row"
 expect pattern_at_end("SSSPSS") == "sunroof, 4 of the last 5"
 expect pattern_at_end("PS") == "sunroof"
 expect pattern_at_end("SSP") == "-"
+
+// The patterns of the stops at a station with these tasks besides its headliner, given each car's
+// options.
+fn patterns(tasks: Str, cars: [Text]) -> List<Text> {
+  line = """
+    line: cycle 60 s, spacing 6 m, variation 0%
+    options: radio, sunroof, tow
+    station Roof: length 9 m, walk 1.1 m/s
+      task Headliner: time 40 s
+      {tasks}
+    """
+  rows = List.filled_by(cars.size, slot => "C{slot},{cars[slot]},\n")
+  shift = read_shift(line, "car,options,locked\n{rows.join("")}")
+  Forecast(shift, Sampling { seed: 1, runs: 1 }).costliest_first().map(stop => pattern(shift, stop))
+}
+
+test "three sunroofs are blamed for their stop, and not the radio that every car has" {
+  tasks = "task Frame: time 30 s, with sunroof\ntask Aerial: time 1 s, with radio"
+  cars = List.filled(3, Text("radio")) + List.filled(3, Text("radio sunroof"))
+  expect patterns(tasks, cars) == ["sunroof, 3 in a row"]
+}
 
 test "a long list of stops says how many were left out" {
   shift = shift_of(roof, "S".repeat(15))
