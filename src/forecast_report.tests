@@ -31,6 +31,32 @@ test "three sunroofs are blamed for their stop, and not the radio that every car
   expect patterns(tasks, cars) == ["sunroof, 3 in a row"]
 }
 
+data Order { is_demanding: Bool, has_radio: Bool, has_tow: Bool }
+
+test "a stop is put down to what makes its car demanding, whatever else it has" (
+  orders: [Order; 12],
+) {
+  // Only the long task can stop the line. A radio and a tow each add or save a second.
+  (long, blamed) = each(("with", "sunroof"), ("without", "no sunroof"))
+  tasks = """
+    task Long: time 60 s, {long} sunroof
+    task Aerial: time 1 s, {each("with", "without")} radio
+    task Clip: time 1 s, {each("with", "without")} tow
+    """
+  easy = Order { is_demanding: false, has_radio: true, has_tow: true }
+  cars = ([easy] + orders[..]).map(order => {
+    var options = ""
+    if order.is_demanding == (long == "with") { options.add("sunroof") }
+    if order.has_radio { options.add(" radio") }
+    if order.has_tow { options.add(" tow") }
+    options
+  })
+
+  found = patterns(tasks, cars)
+  expect found.size == orders.count(order => order.is_demanding)
+  for named in found { expect named.cut(',').0 == blamed }
+}
+
 test "a long list of stops says how many were left out" {
   shift = shift_of(roof, "S".repeat(15))
   listed = hotspots(Forecast(shift, Sampling { seed: 1, runs: 1 }))
