@@ -43,7 +43,9 @@ When  Station  Slot  Car   Chance   Lasts  Pattern
 and 266 more
 ```
 "When" is the time into the shift, and a slot is a place in the sequence. "Helped" counts the calls
-on which a relief worker arrived in time to take a task. `--runs` and `--seed` choose the runs.
+on which a relief worker arrived in time to take a task. "Pattern" names the option, or the lack of
+one, that puts the car's work at that station furthest above the shift's average. `--runs` and
+`--seed` choose the runs.
 
 ## What should I do about it?
 ```

@@ -1,7 +1,9 @@
 // What `keepup forecast` prints.
 import unicode { format_table }
+import ./cars { Car }
 import ./forecast { Forecast, Hotspot }
-import ./shift { Shift, jobs }
+import ./line { Task }
+import ./shift { Shift, requires }
 import ./wording { chance, clock, mean, mean_time }
 
 const hotspots_shown = 10
@@ -38,10 +40,9 @@ fn stations(forecast: Forecast) -> Text {
   ]
   for index, station in shift.line.stations {
     totals = forecast.stations[index]
-    work_ms = jobs(shift.cars, station.tasks).sum(job => Int(station.tasks[job.task].standard_ms))
     rows.push([
       station.name,
-      mean_time(work_ms, shift.cars.size),
+      mean_time(shift.cars.sum(car => work_ms(car, station.tasks)), shift.cars.size),
       mean(totals.calls, runs),
       mean(totals.cars_helped, runs),
       mean(totals.stops, runs),
@@ -91,16 +92,46 @@ pub fn hotspots(forecast: Forecast) -> Text {
   if left_out > 0 { "{table}and {left_out} more\n" } else { table }
 }
 
-// Names the option that the station has had the most of lately, out of those that the car has.
+// Names what makes the car demanding at this station, and says how often that has come lately.
 fn pattern(shift: Shift, hotspot: Hotspot) -> Text {
+  stopped = shift.cars[hotspot.slot]
+  option = demanding_option(stopped, shift.line.stations[hotspot.station].tasks, shift.cars)
+    else return "-"
+  is_fitted = stopped.options.has(option)
+  name = if is_fitted { copy option } else { "no {option}" }
+
   so_far = shift.cars[..hotspot.slot + 1]
   recent = so_far.last_items(cars_in_pattern)
-  station = shift.line.stations[hotspot.station]
-  options = shift.cars[hotspot.slot].options.filter(option => station.has_task_for(option))
-  option = options.max_by(name => recent.count(car => car.options.has(name))) else return "-"
+  streak =
+    hotspot.slot - (so_far.find_last_where(car => car.options.has(option) != is_fitted) else -1)
+  count = recent.count(car => car.options.has(option) == is_fitted)
+  if streak < count { return "{name}, {count} of the last {recent.size}" }
+  if streak > 1 { "{name}, {streak} in a row" } else { name }
+}
 
-  streak = hotspot.slot - (so_far.find_last_where(car => not car.options.has(option)) else -1)
-  count = recent.count(car => car.options.has(option))
-  if streak < count { return "{option}, {count} of the last {recent.size}" }
-  if streak > 1 { "{option}, {streak} in a row" } else { option }
+// The option that puts a car's work furthest above the shift's average, by being there or by being
+// left off. So work that nearly every car needs counts for little.
+fn demanding_option(car: Car, tasks: [Task], cars: [Car]) -> Text? {
+  named = tasks.flat_map(task => task.needs + task.excludes)
+  costly = named.filter(option => added_ms(car, option, tasks) > 0)
+  costly.max_by(option => {
+    ms = added_ms(car, option, tasks)
+    (ms * cars.count(other => other.options.has(option) != car.options.has(option)), ms)
+  })
+}
+
+// How much longer these tasks take on a car than on one that differs from it in just this option.
+fn added_ms(car: Car, option: Str, tasks: [Task]) -> Int {
+  var other = copy car
+  if car.options.has(option) {
+    other.options.retain(kept => kept != option)
+  } else {
+    other.options.push(option)
+  }
+
+  work_ms(car, tasks) - work_ms(other, tasks)
+}
+
+fn work_ms(car: Car, tasks: [Task]) -> Int {
+  tasks.sum(task => if requires(car, task) { Int(task.standard_ms) } else { 0 })
 }

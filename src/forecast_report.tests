@@ -31,6 +31,12 @@ test "three sunroofs are blamed for their stop, and not the radio that every car
   expect patterns(tasks, cars) == ["sunroof, 3 in a row"]
 }
 
+test "work that most cars need is only blamed if nothing stands out more" {
+  tasks = "task Cover: time 30 s, without tow\ntask Frame: time 25 s, with sunroof"
+  expect patterns(tasks, ["sunroof", "tow", "", "tow", "", ""]).has("sunroof")
+  expect patterns(tasks, ["", "", ""]) == ["no tow, 3 in a row"]
+}
+
 data Order { is_demanding: Bool, has_radio: Bool, has_tow: Bool }
 
 test "a stop is put down to what makes its car demanding, whatever else it has" (
