@@ -184,6 +184,13 @@ test "trace shows only its own station's calls and stops, and names who helped" 
   })
 }
 
+test "trace shows an option that spares a car a task" with scenarios {
+  with_files(() => {
+    write_file("spared", line_text.replace("with sunroof", "without sunroof"))
+    expect run_command("trace spared cars Roof").stdout.count("sunroof") == 3
+  })
+}
+
 test "trace can show just the cars around one" with scenarios {
   with_files(() => {
     write_file("long", cars_csv("P".repeat(20)))
