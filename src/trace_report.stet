@@ -1,9 +1,10 @@
 // What `keepup trace` prints: a chart of one worker's drift, with a row for each car.
 import unicode { format_table }
+import ./cars { Car }
 import ./history { History }
 import ./line { Station }
 import ./rules
-import ./shift { Shift }
+import ./shift { Shift, requires }
 import ./simulation { Run, Work }
 import ./wording { clock, mean_time }
 
@@ -33,13 +34,22 @@ pub fn text(shift: Shift, run: Run, station_index: Size, around: Size?) -> Text 
       if passage.work.first() is some(first) { clock(first.began) } else { "-" },
       "{slot + 1}",
       car.id,
-      wording.options(car.options.filter(option => station.has_task_for(option))),
+      wording.options(shown_options(car, station)),
       bar(passage, station, history),
       remarks(passage, shift),
     ])
   }
 
   "Where work is done along {station.name}\n{legend}\n\n{format_table(rows, [:right, :right])}"
+}
+
+fn shown_options(car: Car, station: Station) -> List<Text> {
+  // They're enough to tell which of the station's tasks the car gets.
+  claim every task in station.tasks {
+    requires(Car { ..car, options: result }, task) == requires(car, task)
+  }
+
+  car.options.filter(option => station.has_task_for(option))
 }
 
 fn passages(run: Run, station: Size, car_count: Size) -> List<Passage> {
