@@ -24,8 +24,8 @@ pub data Station { name: Text, start: Int, end: Int, pace: Pace, tasks: List<Tas
 
 pub fn Station.middle(self) -> Int { (@start + @end) / 2 }
 
-pub fn Station.has_task_for(self, option: Str) -> Bool {
-  @tasks.any(task => task.needs.has(option))
+pub fn Station.depends_on(self, option: Str) -> Bool {
+  @tasks.any(task => task.needs.has(option) or task.excludes.has(option))
 }
 
 pub data Relief { name: Text, pace: Pace }

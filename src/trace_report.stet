@@ -49,7 +49,7 @@ fn shown_options(car: Car, station: Station) -> List<Text> {
     requires(Car { ..car, options: result }, task) == requires(car, task)
   }
 
-  car.options.filter(option => station.has_task_for(option))
+  car.options.filter(option => station.depends_on(option))
 }
 
 fn passages(run: Run, station: Size, car_count: Size) -> List<Passage> {
