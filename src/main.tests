@@ -184,6 +184,24 @@ test "trace shows only its own station's calls and stops, and names who helped" 
   })
 }
 
+test "trace shows a stop at each of the stations that hold the line together" with scenarios {
+  together = """
+    line: cycle 60 s, spacing 6 m, variation 0%
+    options: sunroof
+    station A: length 6 m, walk 1.1 m/s
+      task T: time 80 s, without sunroof
+    station B: length 6 m, walk 1.1 m/s
+      task T: time 81 s, with sunroof
+    """
+  with_files(() => {
+    write_file("together", together)
+    write_file("pair", cars_csv("SP"))
+    expect run_command("trace together pair B").stdout.contains("=X  stop of 21.0 s\n")
+    expect run_command("trace together pair A").stdout
+      .ends_with("=X  stop of 20.0 s, put down to B\n")
+  })
+}
+
 test "trace shows an option that spares a car a task" with scenarios {
   with_files(() => {
     write_file("spared", line_text.replace("with sunroof", "without sunroof"))
