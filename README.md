@@ -95,7 +95,8 @@ When  Slot  Car   Options  |start                      end|
 1h52   114  K214  sunroof  |           ===================X  calls, stop of 21.4 s
 1h54   115  K215  -        |           =================  |
 ```
-This is one of the forecast's runs, and `--run` picks another.
+This is one of the forecast's runs, and `--run` picks another. Stations that hold the line at once
+make one stop, which a forecast puts down to the last to finish. A trace shows it at each of them.
 
 ## The line file
 ```

@@ -5,7 +5,7 @@ import ./history { History }
 import ./line { Station }
 import ./rules
 import ./shift { Shift, requires }
-import ./simulation { Run, Work }
+import ./simulation { Run, Stop, Work }
 import ./wording { clock, mean_time }
 
 const chart_width = 30
@@ -13,8 +13,9 @@ const cars_before = 8
 const cars_after = 4
 const legend = "= the worker   + a relief worker   # both   X the line stops"
 
-// What happened to one car at the station.
-data Passage { work: List<Work> = [], has_call: Bool = false, stopped_ms: Int = 0 }
+// What happened to one car at the station. `stop` is the part of a stop for which it held the line,
+// even if that was put down to another station.
+data Passage { work: List<Work> = [], has_call: Bool = false, stop: Stop? = none }
 
 // Charts the cars near the slot `around`, or else all of them.
 pub fn text(shift: Shift, run: Run, station_index: Size, around: Size?) -> Text {
@@ -24,7 +25,7 @@ pub fn text(shift: Shift, run: Run, station_index: Size, around: Size?) -> Text 
   history = History(shift.line.cycle_ms, run.stops)
   ruler = "|start{"end".pad_start(chart_width - "start".size)}|"
   var rows: List<List<Text>> = [["When", "Slot", "Car", "Options", ruler]]
-  for slot, passage in passages(run, station_index, shift.cars.size) {
+  for slot, passage in passages(shift, run, station_index, history) {
     if around is some(center) and not (center - cars_before <= slot <= center + cars_after) {
       continue
     }
@@ -36,7 +37,7 @@ pub fn text(shift: Shift, run: Run, station_index: Size, around: Size?) -> Text 
       car.id,
       wording.options(shown_options(car, station)),
       bar(passage, station, history),
-      remarks(passage, shift),
+      remarks(passage, shift, station_index),
     ])
   }
 
@@ -52,8 +53,8 @@ fn shown_options(car: Car, station: Station) -> List<Text> {
   car.options.filter(option => station.depends_on(option))
 }
 
-fn passages(run: Run, station: Size, car_count: Size) -> List<Passage> {
-  var by_slot = List.filled(car_count, Passage {})
+fn passages(shift: Shift, run: Run, station: Size, history: History) -> List<Passage> {
+  var by_slot = List.filled(shift.cars.size, Passage {})
   for work in run.log {
     if work.station == station { by_slot[work.job.slot].work.push(work) }
   }
@@ -62,8 +63,12 @@ fn passages(run: Run, station: Size, car_count: Size) -> List<Passage> {
     if call.station == station { by_slot[call.slot].has_call = true }
   }
 
-  for stop in run.stops {
-    if stop.station == station { by_slot[stop.slot].stopped_ms += stop.ms }
+  for slot, edit passage in by_slot {
+    finished = passage.work.map(work => work.ended).max() else continue
+    latest = run.stops[..run.stops.partition_point(stop => stop.at < finished)].last() else continue
+    if history.place_of(slot, latest.at) == shift.line.stations[station].end {
+      passage.stop = Stop { ..latest, ms: finished - latest.at }
+    }
   }
 
   by_slot
@@ -91,10 +96,10 @@ fn bar(passage: Passage, station: Station, history: History) -> Text {
   }
 
   cells = List.filled_by(chart_width, cell => mark(worker[cell], relief[cell]))
-  "|{cells.join("")}{if passage.stopped_ms > 0 { "X" } else { "|" }}"
+  "|{cells.join("")}{if passage.stop is none { "|" } else { "X" }}"
 }
 
-fn remarks(passage: Passage, shift: Shift) -> Text {
+fn remarks(passage: Passage, shift: Shift, station: Size) -> Text {
   var said = List<Text>()
   if passage.has_call { said.push("calls") }
   if passage.work.first_where(work => work.is_relief()) is some(help) {
@@ -104,6 +109,12 @@ fn remarks(passage: Passage, shift: Shift) -> Text {
     )
   }
 
-  if passage.stopped_ms > 0 { said.push("stop of {mean_time(passage.stopped_ms)}") }
+  if passage.stop is some(stop) {
+    said.push("stop of {mean_time(stop.ms)}")
+    if stop.station != station {
+      said.push("put down to {shift.line.stations[stop.station].name}")
+    }
+  }
+
   said.join(", ")
 }
