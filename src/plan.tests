@@ -31,6 +31,22 @@ test "many stops that can't be mended don't hide one that can" {
   expect plan_for("{"S".repeat(60)}ppppppSSSP", reach: 1).slots() == [(68, 69)]
 }
 
+test "a later car is swapped if it keeps the relief worker from the one that stops the line" {
+  station = """
+    station A: length 6 m, walk 1.1 m/s
+      task One: time 50 s, with sunroof
+      task Two: time 50 s, with sunroof
+    """
+  entries = "{station}\n{station.replace("A", "B")}\nrelief Ana: walk 1.4 m/s, at A, to B"
+  plan = Plan(
+    shift_of(entries, "sSPP"),
+    Sampling { seed: 1, runs: 1 },
+    SwapLimits { count: 3, reach: 5 },
+  )
+  expect plan.entered.stopped_ms() == 40_000
+  expect plan.slots() == [(1, 2)] and plan.planned.stops() == 0
+}
+
 test "cars with the same tasks aren't swapped for their luck" {
   expect plan_for("SSSSSS", variation: 90).slots().is_empty()
 
