@@ -64,3 +64,24 @@ pub fn random_shift(seed: Int) -> Shift {
   for _ in 0..rng.between(1, 12) { sequence.push_char(Char("SSPPsp"[rng.below(6)])) }
   read_shift(line, cars_csv(sequence))
 }
+
+// A short shift with no variation, on which relief workers can prevent most of the stops, and so
+// the stations compete for them.
+pub fn contested_shift(seed: Int) -> Shift {
+  var rng = random.new(seed), entries = ""
+  station_count = rng.between(2, 4)
+  for station in 0..station_count {
+    entries.add("station S{station}: length {rng.between(6, 8)} m, walk 1.1 m/s\n")
+    for task in 0..2 {
+      entries.add("task T{task}: time {rng.between(30, 50)} s, with sunroof\n")
+    }
+  }
+
+  for relief in 0..rng.between(1, 3) {
+    entries.add("relief R{relief}: walk 1.4 m/s, at S{rng.below(station_count)}\n")
+  }
+
+  var sequence = ""
+  for _ in 0..rng.between(4, 12) { sequence.push_char(Char("SPPPsp"[rng.below(6)])) }
+  shift_of(entries, sequence)
+}

@@ -1,4 +1,4 @@
-import ./fixtures { random_shift, roof, shift_of }
+import ./fixtures { contested_shift, random_shift, roof, shift_of }
 
 fn plan_for(sequence: Str, count: Size = 3, reach: Size = 5, variation: Int = 0) -> Plan {
   Plan(
@@ -45,6 +45,22 @@ test "a later car is swapped if it keeps the relief worker from the one that sto
   )
   expect plan.entered.stopped_ms() == 40_000
   expect plan.slots() == [(1, 2)] and plan.planned.stops() == 0
+}
+
+test "a short shift with no variation gets the best swap that there is" (seed: Int) {
+  shift = contested_shift(seed)
+  sampling = Sampling { seed, runs: 1 }
+  plan = Plan(shift, sampling, SwapLimits { count: 1, reach: 2 })
+
+  for first in 0..shift.cars.size {
+    for second in first + 1..min(first + 3, shift.cars.size) {
+      if shift.cars[first].is_locked or shift.cars[second].is_locked { continue }
+      var swapped = copy plan.posted.shift
+      swapped.cars.swap(first, second)
+      saving_ms = plan.posted.stopped_ms() - Forecast(swapped, sampling).stopped_ms()
+      expect saving_ms < 1000 or saving_ms <= plan.savings_ms.sum()
+    }
+  }
 }
 
 test "cars with the same tasks aren't swapped for their luck" {
