@@ -37,7 +37,8 @@ pub spec fn changes_the_work(shift: Shift, swap: Swap) -> Bool {
   }
 }
 
-// The slots of the movable cars that lead up to a stop, starting with the costliest stop.
+// The slots of the movable cars that lead up to a stop, starting with the costliest stop. The other
+// movable cars follow, since any of them may be keeping a relief worker busy.
 fn suspects(shift: Shift, order: Resequencing, seed: Int) -> List<Size> {
   var stopped_ms = Map<Size, Int>()
   for run in trials.runs(shift, seed) {
@@ -49,11 +50,14 @@ fn suspects(shift: Shift, order: Resequencing, seed: Int) -> List<Size> {
     if order.can_move(slot) { movable.push(slot) }
   }
 
-  for stop in stopped_ms.entry_list().sorted_by(entry => -entry.value) {
+  stops = stopped_ms.entry_list().sorted_by(entry => -entry.value)
+  costliest = stops.first() else return []
+  for stop in stops {
     up_to_stop = movable[..movable.partition_point(slot => slot <= stop.key)]
     found.extend(up_to_stop.last_items(suspects_per_stop))
   }
 
+  found.extend(movable.sorted_by(slot => (slot - costliest.key).abs()))
   found.keys()
 }
 
