@@ -47,6 +47,19 @@ test "nobody is posted or moved for nothing" {
   expect posts_for([roof]).is_empty()
 }
 
+test "a move is taken back once someone else's makes it needless" {
+  station = """
+    station A: length 6 m, walk 1.1 m/s
+      task One: time 50 s, with sunroof
+      task Two: time 50 s, with sunroof
+    """
+  posts = posts_for(
+    [station, station.replace("A", "B"), "{ana}, at A", "relief Beto: walk 1.4 m/s"],
+    "SSP",
+  )
+  expect posts == ["at A", "at B"]
+}
+
 test "the line is divided by its calls, with a station for everyone while they last" {
   shift = shift_of("{roof}\n{ana}\nrelief Beto: walk 1 m/s", "P")
   needs = [(1, 2), (2, 5), (4, 3), (7, 4)].map(((station, calls)) => Need { station, calls })
