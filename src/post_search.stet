@@ -20,6 +20,28 @@ pub fn improve_posts(entered: Forecast) -> Forecast {
         < Forecast(with_post(result.shift, relief, post), result.sampling).stopped_ms()
   }
 
+  var best = search(entered)
+  loop {
+    best = without_a_move(best, entered.shift.posts) else return best
+  }
+}
+
+// Sends someone back to her entered post, if the others' moves have made hers needless.
+fn without_a_move(moved: Forecast, entered: [Post?]) -> Forecast? {
+  for relief, post in entered {
+    if moved.shift.posts[relief] == post { continue }
+    undone = Forecast(with_post(moved.shift, relief, post), moved.sampling)
+    if undone.stopped_ms() <= moved.stopped_ms() { return undone }
+  }
+
+  none
+}
+
+fn search(entered: Forecast) -> Forecast {
+  claim result.shift.line == entered.shift.line and result.shift.cars == entered.shift.cars
+  claim result.shift.posts.size == entered.shift.posts.size and result.sampling == entered.sampling
+  claim identical(result, entered) or result.stopped_ms() < entered.stopped_ms()
+
   if entered.shift.posts.is_empty() { return entered }
 
   needs = station_needs(entered.shift, entered.sampling.seed)
