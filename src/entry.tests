@@ -8,6 +8,13 @@ test "an entry has a kind, a name and fields" {
   expect found[0].values("with") == ["a", "b c"]
 }
 
+test "a comment that ends in a lone CR doesn't swallow the next task" {
+  expect entries("task A: time 40 s # slow\rtask B: time 30 s") fails Mistake {
+    line_number: some(1),
+    ..,
+  }
+}
+
 test "a number is read in thousandths of its unit" {
   entry = only_entry("x: walk 1.25 m/s, length 100m")
   expect entry.thousandths("walk", :speed) == 1250
