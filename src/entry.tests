@@ -15,6 +15,18 @@ test "a comment that ends in a lone CR doesn't swallow the next task" {
   }
 }
 
+test "whatever ends a line, the next entry is read or the file is refused" {
+  above = each("", "# Trim", "task A: time 40 s", "task A: time 40 s # slow")
+  for ending in ["\n", "\r\n"] {
+    expect entries("{above}{ending}task B: time 30 s").last()?.name == "B"
+  }
+
+  // These are Unicode's other line breaks.
+  for ending in ["\r", "\u{b}", "\u{c}", "\u{85}", "\u{2028}", "\u{2029}"] {
+    expect entries("{above}{ending}task B: time 30 s") fails Mistake { line_number: some(1), .. }
+  }
+}
+
 test "a number is read in thousandths of its unit" {
   entry = only_entry("x: walk 1.25 m/s, length 100m")
   expect entry.thousandths("walk", :speed) == 1250
