@@ -33,11 +33,16 @@ pub fn entries(text: Str) -> List<Entry> {
   var found = List<Entry>()
   for index, raw in text.lines() {
     line_number = index + 1
-    content = raw.cut('#').0.replace("\t", " ")
-    if unicode.trim(content).is_empty() { continue }
-    if input.has_control_chars(content) {
+    if unicode.trim(raw).is_empty() { continue }
+
+    // Comments are checked too, since one with an odd line break would hide the next entry.
+    spaced = raw.replace("\t", " ")
+    if input.has_control_chars(spaced) {
       fail Mistake { line_number, message: "there's a control character here" }
     }
+
+    content = spaced.cut('#').0
+    if unicode.trim(content).is_empty() { continue }
 
     (head, some(body)) = content.cut(':') else fail Mistake {
       line_number,
