@@ -13,6 +13,10 @@ test "a spreadsheet's export is read" {
   ]
 }
 
+test "a no-break space separates options" {
+  expect parse("car,options,locked\nA,sunroof\u{a0}tow,", known)[0].options == known
+}
+
 type LockWord = Int where 0 <= it < 8
 data Row { has_sunroof: Bool, has_tow: Bool, lock: LockWord, is_after_gap: Bool }
 

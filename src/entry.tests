@@ -34,6 +34,13 @@ test "a number is read in thousandths of its unit" {
   expect entry.thousandths("margin", :margin, if_missing: 7) == 7
 }
 
+test "a no-break space is a space" {
+  space = each("\u{a0}", "\u{202f}")
+  entry = only_entry("station Roof: length 9 m".replace(" ", space))
+  expect entry.kind == "station" and entry.name == "Roof"
+  expect entry.thousandths("length", :length) == 9000
+}
+
 test "a number has to be in range" {
   value = each("0.999 m", "100.001 m", "-3 m", "1.0001 m", "1e99 m", "m", "600 cm")
   expect only_entry("x: length {value}").thousandths("length", :length) fails Mistake {
