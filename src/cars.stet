@@ -28,7 +28,8 @@ fn read_car(reader: csv.Reader, known_options: [Text]) -> Car {
   if input.has_control_chars(id) { fail mistake(reader, "the car's id has a control character") }
 
   listed = cell(reader, "options")
-  for word in listed.words() {
+  words = unicode.words(listed)
+  for word in words {
     if not known_options.any(option => is_same_name(option, word)) {
       fail mistake(reader, "`{word}` isn't in the line's `options:`")
     }
@@ -39,7 +40,7 @@ fn read_car(reader: csv.Reader, known_options: [Text]) -> Car {
     else fail mistake(reader, "locked has to be yes, no or blank, not `{lock}`")
 
   // Spelled as in the line file, so that tasks can look them up exactly.
-  options = known_options.filter(option => listed.words().any(word => is_same_name(option, word)))
+  options = known_options.filter(option => words.any(word => is_same_name(option, word)))
   Car { id, options, is_locked }
 }
 

@@ -24,8 +24,8 @@ pub table Quantity | unit: Str | low: Number | high: Number {
 }
 
 fn split_field(text: Str) -> Field {
-  (key, value) = unicode.trim(text).cut(' ')
-  Field { key: key.lower_ascii(), value: unicode.trim(value else "") }
+  (key, value) = unicode.split_prefix_where(unicode.trim(text), char => not char.is_space())
+  Field { key: key.lower_ascii(), value: unicode.trim(value) }
 }
 
 // Returns the file's entries, leaving out blank lines and comments.
@@ -89,7 +89,7 @@ pub fn Entry.thousandths(self, key: Str, quantity: Quantity, if_missing: Int? = 
   value = @value(key) else { return if_missing else fail @mistake("`{key}` is missing") }
 
   digits = value.strip_suffix(unit) else fail @mistake("`{key}` needs its unit, which is {unit}")
-  if Number.read(digits.trim()) is some(number) and quantity.low <= number <= quantity.high {
+  if Number.read(unicode.trim(digits)) is some(number) and quantity.low <= number <= quantity.high {
     return number.units
   }
 
