@@ -53,6 +53,10 @@ pub fn Forecast.new(shift: Shift, sampling: Sampling) -> Forecast {
     rules.are_kept(shift, run) and ms == run.stops.sum(stop => stop.ms)
   }
 
+  // The time lost, which a plan's claims compare, is the total for those runs.
+  claim result.shift == shift and result.sampling == sampling
+  claim result.stopped_ms() == result.stopped_ms_by_run.sum()
+
   simulator = Simulator(shift, sampling.seed)
   runs = parallel.filled_by(sampling.runs, index => {
     // Whole logs would take too much memory, so only the relief workers' part is kept.

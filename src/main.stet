@@ -103,6 +103,18 @@ fn report(arguments: Arguments) -> Text {
       and limits.reach == asked.reach
   }
 
+  // So are a forecast and a trace.
+  claim before forecast_report.text(printed) {
+    arguments.command is :forecast(_, _, asked)
+      and printed.sampling == Sampling { seed: arguments.seed, runs: asked.runs }
+  }
+
+  claim before trace_station(_, _, traced, traced_seed) {
+    arguments.command is :trace(_, _, _, asked)
+      and traced == asked
+      and traced_seed == arguments.seed
+  }
+
   seed = arguments.seed
   match arguments.command {
     :forecast(line, sequence, options) => {

@@ -45,6 +45,10 @@ pub fn Plan.new(shift: Shift, sampling: Sampling, limits: SwapLimits) -> Plan {
     if car.is_locked { result.planned.shift.cars[slot] == car }
   }
 
+  // Each swap is between cars with different tasks, and the posts are just as they were chosen.
+  claim every swap in result.order.swaps { changes_the_work(shift, swap) }
+  claim result.posted == improve_posts(result.entered)
+
   entered = Forecast(shift, sampling)
   posted = improve_posts(entered)
   var plan = Plan {
@@ -58,6 +62,8 @@ pub fn Plan.new(shift: Shift, sampling: Sampling, limits: SwapLimits) -> Plan {
   while plan.order.swaps.size < limits.count {
     invariant plan.entered.shift == shift and plan.entered.sampling == sampling
     invariant plan.order.limits == limits
+    invariant plan.posted == improve_posts(plan.entered)
+    invariant every swap in plan.order.swaps { changes_the_work(shift, swap) }
 
     if not plan.add_swap() { break }
   }
@@ -68,6 +74,7 @@ pub fn Plan.new(shift: Shift, sampling: Sampling, limits: SwapLimits) -> Plan {
 // Adds the best swap from the trials that also pays in the forecast's own runs, if there is one.
 fn Plan.add_swap(edit self) -> Bool {
   claim identical(@entered, old @entered) and @order.limits == old @order.limits
+  claim identical(@posted, old @posted)
 
   // Its gain isn't down to chance, or to the luck of two cars that need the same tasks.
   claim if result {

@@ -31,11 +31,15 @@ pub type Resequencing {
   }
 
   // They can be made in any order, and they're all that has changed.
-  claim every slot in 0..@cars.size { @swaps.count(swap => swap.moves(slot)) <= 1 }
+  claim every slot in 0..@cars.size {
+    @swaps.count(swap => swap.first == slot or swap.second == slot) <= 1
+  }
   claim every swap in @swaps {
     @cars[swap.first] == @entered[swap.second] and @cars[swap.second] == @entered[swap.first]
   }
-  claim every slot, car in @entered { @cars[slot] == car or @swaps.any(swap => swap.moves(slot)) }
+  claim every slot, car in @entered {
+    @cars[slot] == car or @swaps.any(swap => swap.first == slot or swap.second == slot)
+  }
 
 fn Swap.moves(self, slot: Int) -> Bool { @first == slot or @second == slot }
 

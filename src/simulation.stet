@@ -27,6 +27,8 @@ pub fn Run.stopped_ms(self) -> Int { @stops.sum(stop => stop.ms) }
 pub type Simulator { pub readonly shift: read Shift, pub readonly seed: Int, jobs: List<List<Job>> }
 
 pub fn Simulator.new(shift: Shift, seed: Int) -> Simulator {
+  claim result.shift == shift and result.seed == seed
+
   Simulator {
     shift,
     seed,
