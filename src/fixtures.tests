@@ -85,3 +85,25 @@ pub fn contested_shift(seed: Int) -> Shift {
   for _ in 0..rng.between(4, 12) { sequence.push_char(Char("SPPPsp"[rng.below(6)])) }
   shift_of(entries, sequence)
 }
+
+// A short shift whose stations hold anything from a third of a car to seven cars.
+pub fn uneven_shift(seed: Int) -> Shift {
+  var rng = random.new(seed)
+  var line = "line: cycle 1 s, spacing {rng.between(1, 3)} m, variation {rng.below(2) * 90}%, "
+  line.add("margin {rng.below(4)} m\noptions: sunroof\n")
+
+  for station in 0..3 {
+    line.add("station S{station}: length {rng.between(1, 7)} m, walk 3.{rng.between(1, 9)} m/s\n")
+    for task in 0..rng.below(6) {
+      condition = if rng.chance(0.5) { "with sunroof" } else { "" }
+      line.add("task T{task}: time 0.{rng.between(2, 9)} s, {condition}\n")
+    }
+  }
+
+  for relief in 0..rng.below(4) {
+    post = "at S{rng.below(3)}, from S0, to S2"
+    line.add("relief R{relief}: walk {rng.between(4, 9)} m/s, {post}\n")
+  }
+
+  read_shift(line, cars_csv("SSPSSSPP"))
+}

@@ -1,6 +1,6 @@
 // A slow model of a run, which moves every car and person a millisecond at a time. It shares only
 // the shift and the drawn task times with the simulation.
-import ./fixtures { random_shift, roof, shift_of }
+import ./fixtures { random_shift, roof, shift_of, uneven_shift }
 import ./luck { Luck }
 import ./shift { Job, Shift }
 import ./simulation { Call, Run, Simulator, Stop, Work }
@@ -168,6 +168,11 @@ fn modeled_run(shift: Shift, seed: Int) -> Run {
 
 test "every job, call and stop matches the model to the millisecond" (seed: Int) {
   shift = random_shift(seed)
+  expect Simulator(shift, seed).run(1, keeps_log: true) == modeled_run(shift, seed)
+}
+
+test "so do those of stations that hold several cars, or less than one" (seed: Int) {
+  shift = uneven_shift(seed)
   expect Simulator(shift, seed).run(1, keeps_log: true) == modeled_run(shift, seed)
 }
 
