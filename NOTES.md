@@ -5,11 +5,19 @@ The spec is a short brief. These are the answers that the program assumes.
 
 - **What does a relief worker do when she arrives?** She takes whole tasks that nobody has begun, on
   the car that she was called to. Two people never share a task, since that would assume that it
-  goes faster. So she can't help where a car has only one task.
+  goes faster. So she can't help where a car has only one task. Should she instead start on the next
+  car, while the worker finishes this one?
 - **Must a station's tasks wait for each other?** No. They're begun in the order listed, but any two
   on a car may overlap. Steps that can't overlap should be entered as one task.
 - **When does a worker call?** As she begins a task, if the standard times say that she can't finish
-  the car in time, and there's another task on it to hand over.
+  the car in time, and there's another task on it to hand over. So a task that just runs long can
+  stop the line with no call, while a relief worker stands by, unless `margin` allows for that.
+  Should a worker also call in the middle of a task, as she crosses the margin or reaches the end?
+- **How much must a new post save?** Any time at all, so a plan may move several people to save less
+  than a tenth of a second. Should a post have to clear the same bar as a swap?
+- **Whose stop is it, if several stations hold the line at once?** It's one stop, put down to the last
+  to finish, so a forecast can show no stops at a station that holds the line nearly as long. Should
+  each be charged for its own part, though the stations would then add up to more than the total?
 - **Which swaps are "permitted"?** Two unlocked cars that are at most `--reach` places apart. "A few"
   is `--swaps`, and no car is moved twice.
 
@@ -28,20 +36,20 @@ The spec is a short brief. These are the answers that the program assumes.
   of its work is done. There are no breaks, and the line stops and restarts instantly.
 - A worker moves with her car, then walks to the next one that has a task for her. She never goes
   upstream of her station. During a stop, everyone carries on working and walking.
-- Stations that hold the line at once make one stop, which is put down to the last to finish.
-- Task times follow a triangular distribution. A car's times depend on the seed, the run and its id,
-  and not on its slot or on who does the work.
+- Task times follow a triangular distribution. A car's times depend on the seed, the run and its id
+  as it's spelled, and not on its slot or on who does the work.
 - A relief worker waits halfway along her station, and walks back there when she's free. She can be
   called while she's on the way back.
 - Calls are answered oldest first, each by the one free relief worker who covers the station and can
   get there first. She turns back if the worker begins the car's last task before she arrives.
-- A plan chooses posts first, and then swaps. Posts only change if that loses less time.
+- A plan chooses posts first, and then swaps. Nobody's post changes unless that loses less time.
 - A swap is only suggested if it saves at least a second a shift, and more than twice the standard
   error of that saving. With `--runs 1` there's no such error, so saving a second is enough. Its saving
   is on top of the posts and of the swaps listed above it. Cars that need the same tasks are never
   swapped.
 - Changes are picked on trial runs of their own, and then have to pay on the reported runs too.
 - Names and car ids are compared without regard to case. Two cars can't have the same id.
+- A line file can't have control characters other than tabs, even in a comment.
 - Numbers need their unit and have at most three decimals. The cycle is 1 to 3600 s, a task 0.1 to
   3600 s, a station or the spacing 1 to 100 m, the margin up to 100 m and the variation up to 90%.
   Walking is 0.1 to 10 m/s, and has to be faster than the line.

@@ -139,14 +139,17 @@ K102,,
   the plan's swaps, which keep to `--swaps` and `--reach`, and move no car twice.
 - A plan keeps your line's task times and walking speeds. Its forecast of time lost is no more than
   that of the shift as entered. That's about the simulated runs, and not a promise for a real shift.
-- Posts only change if that loses less time. Each swap is between cars with different tasks, and saves
-  at least a second a shift. Those savings add up to what the plan gains on top of its posts.
-- Each swap has passed the test for a gain that's more than chance. That test's arithmetic is only
-  tested. The trials that pick changes never use the number of a reported run.
+- Posts only change if that loses less time. Before any swaps, putting any one relief worker back at
+  her entered post would lose more.
+- Each swap is between cars with different tasks, and saves at least a second a shift. Those savings
+  add up to what the plan gains on top of its posts.
+- The step that adds a swap first tests that its gain is more than chance. That test's arithmetic is
+  only tested, and it says little with few runs, and nothing with one. The trials that pick changes
+  never use the number of a reported run.
 - In a reported run, a task takes as long on a car wherever that car is in the sequence, and whoever
   does it. That time is within the variation that you entered.
 - A forecast's time lost comes from the seed's runs 1 to `--runs`, and `trace --run N` is drawn from
-  run N.
+  run N. The options that a trace picks to show are enough to tell which tasks a car gets there.
 - The time worked out for meeting a car is the first millisecond at which someone could have walked
   to it.
 - Converting a length or a walking speed to the simulation's units rounds it down, by less than a
@@ -175,4 +178,5 @@ runs aren't audited, and none of their figures are printed.
   millisecond at a time.
 - A forecast's other totals, and the printed reports. One script compares this page's examples with
   the program. Another follows a printed plan by hand, and checks that it gets the promised forecast.
-- That task times follow their distribution, and how good the plans are.
+- That task times follow their distribution, and how good the plans are. On short shifts with no
+  variation, the suggested swap is compared with every permitted one.
