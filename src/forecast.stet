@@ -47,14 +47,14 @@ pub fn audited_run(simulator: Simulator, number: Int) -> Run {
 
 pub fn Forecast.new(shift: Shift, sampling: Sampling) -> Forecast {
   // It's made of the seed's runs from 1 up, and each of them kept the rules.
+  claim result.shift == shift and result.sampling == sampling
   claim result.stopped_ms_by_run.size == sampling.runs
   claim every index, ms in result.stopped_ms_by_run {
     run = Simulator(shift, sampling.seed).run(index + 1, keeps_log: true)
     rules.are_kept(shift, run) and ms == run.stops.sum(stop => stop.ms)
   }
 
-  // The time lost, which a plan's claims compare, is the total for those runs.
-  claim result.shift == shift and result.sampling == sampling
+  // A plan's claims go by `stopped_ms`, so this holds it to the total for those runs.
   claim result.stopped_ms() == result.stopped_ms_by_run.sum()
 
   simulator = Simulator(shift, sampling.seed)

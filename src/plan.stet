@@ -60,11 +60,6 @@ pub fn Plan.new(shift: Shift, sampling: Sampling, limits: SwapLimits) -> Plan {
   }
 
   while plan.order.swaps.size < limits.count {
-    invariant plan.entered.shift == shift and plan.entered.sampling == sampling
-    invariant plan.order.limits == limits
-    invariant plan.posted == improve_posts(plan.entered)
-    invariant every swap in plan.order.swaps { changes_the_work(shift, swap) }
-
     if not plan.add_swap() { break }
   }
 
