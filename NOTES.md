@@ -3,23 +3,12 @@
 ## Open questions
 The spec is a short brief. These are the answers that the program assumes.
 
-- **What does a relief worker do when she arrives?** She takes whole tasks that nobody has begun, on
-  the car that she was called to. Two people never share a task, since that would assume that it
-  goes faster. So she can't help where a car has only one task. Should she instead start on the next
-  car, while the worker finishes this one?
-- **Must a station's tasks wait for each other?** No. They're begun in the order listed, but any two
-  on a car may overlap. Steps that can't overlap should be entered as one task.
 - **When does a worker call?** As she begins a task, if the standard times say that she can't finish
   the car in time, and there's another task on it to hand over. So a task that just runs long can
   stop the line with no call, while a relief worker stands by, unless `margin` allows for that.
   Should a worker also call in the middle of a task, as she crosses the margin or reaches the end?
 - **How much must a new post save?** Any time at all, so a plan may move several people to save less
   than a tenth of a second. Should a post have to clear the same bar as a swap?
-- **Whose stop is it, if several stations hold the line at once?** It's one stop, put down to the last
-  to finish, so a forecast can show no stops at a station that holds the line nearly as long. Should
-  each be charged for its own part, though the stations would then add up to more than the total?
-- **Which swaps are "permitted"?** Two unlocked cars that are at most `--reach` places apart. "A few"
-  is `--swaps`, and no car is moved twice.
 
 ## Rules that must always hold
 1. Every car gets each task that it requires exactly once, and no other task.
@@ -38,15 +27,23 @@ The spec is a short brief. These are the answers that the program assumes.
   upstream of her station. During a stop, everyone carries on working and walking.
 - Task times follow a triangular distribution. A car's times depend on the seed, the run and its id
   as it's spelled, and not on its slot or on who does the work.
+- A relief worker takes whole tasks that nobody has begun, and only on the car that she was called
+  to. So she can't help where a car has only one task.
+- A station's tasks are begun in the order listed, but any two on a car may overlap, as the line file
+  can't yet say otherwise. Steps that can't overlap should be entered as one task.
 - A relief worker waits halfway along her station, and walks back there when she's free. She can be
   called while she's on the way back.
 - Calls are answered oldest first, each by the one free relief worker who covers the station and can
   get there first. She turns back if the worker begins the car's last task before she arrives.
+- Stations that hold the line at once make one stop. It's put down to the last to finish, so that the
+  stations add up to the total.
+- A permitted swap is between two unlocked cars that are at most `--reach` places apart. "A few" is
+  `--swaps`, and no car is moved twice.
 - A plan chooses posts first, and then swaps. Nobody's post changes unless that loses less time.
 - A swap is only suggested if it saves at least a second a shift, and more than twice the standard
-  error of that saving. With `--runs 1` there's no such error, so saving a second is enough. Its saving
-  is on top of the posts and of the swaps listed above it. Cars that need the same tasks are never
-  swapped.
+  error of that saving. `plan` accepts `--runs 1`, where there's no such error, so saving a second is
+  enough. A swap's saving is on top of the posts and of the swaps listed above it. Cars that need the
+  same tasks are never swapped.
 - Changes are picked on trial runs of their own, and then have to pay on the reported runs too.
 - Names and car ids are compared without regard to case. Two cars can't have the same id.
 - A line file can't have control characters other than tabs, even in a comment.
