@@ -259,3 +259,39 @@ test "a damaged file is planned or refused" (damages_line: Bool, position: u16, 
       or (outcome.exit_code == 2 and outcome.stderr.starts_with("keepup: "))
   })
 }
+
+// One station, at which the standard times finish a car a second short of the margin.
+const headliner = """
+  line: cycle 60 s, spacing 6 m, variation 30%, margin 0.6 m
+  options: sunroof
+  station Roof: length 6 m, walk 1 m/s
+    task Fit the headliner: time 48 s
+    task Fit the visors: time 5 s
+  relief Ana: walk 1.4 m/s, at Roof
+  """
+
+test "ditto marks are refused, unless they're quoted" with scenarios {
+  dittos = "car,options,locked,notes\nK1,sunroof,,rush\nK2,sunroof,,\"\nK3,sunroof,yes,\"\nK4,,,\n"
+  expected = """
+    4 cars, one every 60.0 s. Figures are for one shift, averaged over 100 runs with seed 1.
+
+    The line didn't stop in any run.
+
+    Station  Work per car  Calls  Helped  Stops  Time lost
+    Roof           53.0 s    0.0     0.0    0.0      0.0 s
+
+    Relief  Post     Tasks  Working
+    Ana     at Roof    0.0    0.0 s
+    """
+  with_files(() => {
+    write_file("steady", headliner.replace("30%", "0%"))
+    write_file("dittos", dittos)
+    expect run_command("forecast steady dittos") == refused(
+      "dittos:3: a quote isn't closed, and a cell can't run over a line break: look for a stray quote"
+    )
+
+    quoted = dittos.replace(`"`, `""""`).replace("rush", `"rush, red"`).replace("\n", "\r\n")
+    write_file("quoted", quoted)
+    expect run_command("forecast steady quoted") == printed(expected)
+  })
+}
