@@ -64,3 +64,47 @@ test "a lock can't be lost to a second column of that name, or to a short row" {
   expect mistake_in("car,options,locked,Locked\nA,,,yes")?.line_number == 1
   expect mistake_in("car,options,locked\nA,tow")?.line_number == 2
 }
+
+// A cell that isn't read. `is_open` says that its quotes are still open where a line ends.
+table Note | cell: Str        | is_open: Bool {
+  plain    | "rush"           | false
+  quoted   | `"rush, red; 2"` | false
+  inches   | `"17"" wheels"`  | false
+  escaped  | `""""`           | false
+  ditto    | `"`              | true
+  unclosed | `"a ""b""`       | true
+  with_lf  | "\"a\nb\""       | true
+  with_cr  | "\"a\rb\""       | true
+  blank    | "\"\r\n\""       | true
+}
+
+type Layout = Int where 0 <= it < 4
+data NotedRow { note: Note, is_note_first: Bool, has_car: Bool, is_after_gap: Bool }
+
+test "every car is read, or the file is refused at the first row that runs over a line" (
+  heading: Note,
+  rows: List<NotedRow>,
+  layout: Layout,
+) {
+  (separator, ending) = [(",", "\n"), (";", "\r\n"), ("\t", "\n"), ("|", "\r\n")][layout]
+  var lines: List<Text> = [["", "car", "options", "locked", heading.cell].join(separator)]
+  var ids = List<Text>(), first_open: Int? = if heading.is_open { 1 } else { none }
+  for index, row in rows {
+    if row.is_after_gap { lines.push("") }
+    id = if row.has_car or not row.note.is_open { "K{index}" } else { "" }
+    (first, last) = if row.is_note_first { (row.note.cell, "") } else { ("", row.note.cell) }
+    lines.push([first, id, "", "", last].join(separator))
+    ids.push(id)
+    if row.note.is_open and first_open is none { first_open = lines.size }
+  }
+
+  lines.push(["", "Last", "", "", ""].join(separator))
+  text = lines.join(ending)
+  if first_open is none {
+    expect parse(text, known).map(car => car.id) == ids + ["Last"]
+  } else {
+    expect mistake_in(text) is some(found)
+      and found.line_number == first_open
+      and found.message.contains("look for a stray quote")
+  }
+}
