@@ -19,6 +19,7 @@ The spec is a short brief. These are the answers that the program assumes.
 5. No suggestion assumes that anyone works or walks faster.
 6. A plan is never forecast to stop the line for longer than the shift as it was entered.
 7. The same files and seed always give the same answer.
+8. Every car in the sequence is in the forecast, or the file is refused.
 
 ## Other rules
 - A shift starts with an empty line, as its first car enters the first station, and lasts until all
@@ -46,6 +47,8 @@ The spec is a short brief. These are the answers that the program assumes.
   same tasks are never swapped.
 - Changes are picked on trial runs of their own, and then have to pay on the reported runs too.
 - Names and car ids are compared without regard to case. Two cars can't have the same id.
+- In a sequence, a line break is an LF or a CR. A quote that's still open at one is reported before
+  any other mistake in the file, at the line on which its row begins.
 - A line file can't have control characters other than tabs, even in a comment.
 - Numbers need their unit and have at most three decimals. The cycle is 1 to 3600 s, a task 0.1 to
   3600 s, a station or the spacing 1 to 100 m, the margin up to 100 m and the variation up to 90%.

@@ -127,6 +127,9 @@ relief Mateo: walk 1.3 m/s
 ## The car sequence
 A UTF-8 CSV, in build order. Options are separated by spaces. `locked` is `yes` or `sí` for a car
 that mustn't move, and otherwise `no` or blank. Other columns are ignored.
+
+Each row has to be on one line. A file is refused if any cell runs over a line break, even in a column
+that's ignored, since a note of two lines can't be told from two rows that stray quotes have joined.
 ```
 car,options,locked
 K101,sunroof leather,yes

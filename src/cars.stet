@@ -66,7 +66,29 @@ fn read_rows(text: Str, known_options: [Text]) -> List<Car> {
   cars
 }
 
+// Every separator is tried, since an open quote also spoils the guess at which one the file has.
+fn ends_inside_quotes(line: Str) -> Bool {
+  separators: List<csv.Separator> = [',', ';', '\t', '|']
+  separators.any(separator => {
+    _ = csv.rows(line, separator) catch e { return e.kind is :unclosed_quote }
+    false
+  })
+}
+
+// CSV lets a quoted cell run over a line break, but then two ditto marks would join their rows.
+fn check_one_row_to_a_line(text: Str) {
+  for index, line in text.lines() {
+    if line.split('\r').any(piece => ends_inside_quotes(piece)) {
+      fail Mistake {
+        line_number: index + 1,
+        message: "a quote isn't closed, and a cell can't run over a line break: look for a stray quote",
+      }
+    }
+  }
+}
+
 pub fn parse(text: Str, known_options: [Text]) -> List<Car> {
+  check_one_row_to_a_line(text)
   read_rows(text, known_options) catch csv.ParseError(e) {
     fail Mistake { line_number: e.line, message: "{e.kind.message()}" }
   }

@@ -108,3 +108,8 @@ test "every car is read, or the file is refused at the first row that runs over 
       and found.message.contains("look for a stray quote")
   }
 }
+
+test "a quote in the middle of a cell is still refused as that" {
+  expect mistake_in("car,options,locked,notes\nA,,,17\" wheels\n")
+    == Mistake { line_number: 2, message: "an unquoted cell contains a quote" }
+}
