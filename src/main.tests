@@ -295,3 +295,55 @@ test "ditto marks are refused, unless they're quoted" with scenarios {
     expect run_command("forecast steady quoted") == printed(expected)
   })
 }
+
+const one_car = "car,options,locked\nK1,,\n"
+
+test "a worker whose task runs long calls at the margin" with scenarios {
+  expected = """
+    1 car, one every 60.0 s. Figures are for one shift, averaged over 1 run with seed 13.
+
+    The line didn't stop in any run.
+
+    Station  Work per car  Calls  Helped  Stops  Time lost
+    Roof           53.0 s    1.0     1.0    0.0      0.0 s
+
+    Relief  Post     Tasks  Working
+    Ana     at Roof    1.0    4.1 s
+    """
+  chart = """
+    Where work is done along Roof
+    = the worker   + a relief worker   # both   X the line stops
+
+    When  Slot  Car  Options  |start                      end|
+    0h00     1  K1   -        |===========================###X  calls, Ana takes 1 task, stop of 1.5 s
+    """
+  with_files(() => {
+    write_file("headliner", headliner)
+    write_file("one", one_car)
+    expect run_command("forecast headliner one --runs 1 --seed 13") == printed(expected)
+    expect run_command("trace headliner one Roof --seed 24") == printed(chart)
+  })
+}
+
+test "with no margin she calls at the end, even if help then comes too late" with scenarios {
+  expected = """
+    1 car, one every 60.0 s. Figures are for one shift, averaged over 1 run with seed 24.
+
+    Expect 1.0 line stops, losing 6.3 s. Nine runs in ten lose at most 6.3 s.
+
+    Station  Work per car  Calls  Helped  Stops  Time lost
+    Roof           53.0 s    1.0     0.0    1.0      6.3 s
+
+    Relief  Post     Tasks  Working
+    Ana     at Roof    0.0    0.0 s
+
+    Costliest stops
+    When  Station  Slot  Car  Chance  Lasts  Pattern
+    0h01  Roof        1  K1     100%  6.3 s  -
+    """
+  with_files(() => {
+    write_file("headliner", headliner.replace(", margin 0.6 m", ""))
+    write_file("one", one_car)
+    expect run_command("forecast headliner one --runs 1 --seed 24") == printed(expected)
+  })
+}
