@@ -107,3 +107,24 @@ pub fn uneven_shift(seed: Int) -> Shift {
 
   read_shift(line, cars_csv("SSPSSSPP"))
 }
+
+// A short shift whose standard times about fill each station, so that luck decides who calls. Its
+// round lengths bring cars to the start of one station and the margin of another at the same moment.
+pub fn tight_shift(seed: Int) -> Shift {
+  var rng = random.new(seed)
+  var line = "line: cycle 1 s, spacing 2 m, variation 90%, margin {rng.below(2)} m\n"
+  line.add("options: sunroof\n")
+
+  for station in 0..3 {
+    line.add("station S{station}: length {rng.between(2, 3)} m, walk 9 m/s\n")
+    line.add("task Long: time 0.{rng.between(4, 8)} s\ntask Short: time 0.1 s\n")
+    line.add("task Extra: time 0.{rng.between(1, 4)} s, with sunroof\n")
+  }
+
+  for relief in 0..rng.below(3) {
+    post = "at S{rng.below(3)}, from S0, to S2"
+    line.add("relief R{relief}: walk {rng.between(6, 10)} m/s, {post}\n")
+  }
+
+  read_shift(line, cars_csv("PSPPSPSP"))
+}

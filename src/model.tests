@@ -1,6 +1,6 @@
 // A slow model of a run, which moves every car and person a millisecond at a time. It shares only
 // the shift and the drawn task times with the simulation.
-import ./fixtures { random_shift, roof, shift_of, uneven_shift }
+import ./fixtures { random_shift, roof, shift_of, tight_shift, uneven_shift }
 import ./luck { Luck }
 import ./shift { Job, Shift }
 import ./simulation { Call, Run, Simulator, Stop, Work }
@@ -87,6 +87,14 @@ fn Model.choose_work(edit self, person: Size) {
   @run.log.push(Work { person, station: car.station, job, began: @now, ended: @now + ms })
 }
 
+fn Model.call_at_margin(edit self, person: Size) {
+  station = @shift.line.stations.get(person) else return
+  car = @hands[person].car else return
+  if @car_places[car.slot] + @shift.line.margin == station.end and @has_waiting_task(car) {
+    @run.calls.push_unique(car)
+  }
+}
+
 fn Model.steps_to(self, hand: Hand, car: Call) -> Int {
   var place = hand.place, car_place = @car_places[car.slot], steps = 0
   while not @is_at_car(place, car, car_place) {
@@ -129,7 +137,7 @@ fn Model.tick(edit self) {
   // This repeats, since a relief worker who is sent for may be standing right beside the car.
   loop {
     for person in 0..@hands.size {
-      if @hands[person].work_left == 0 { @choose_work(person) }
+      if @hands[person].work_left == 0 { @choose_work(person) } else { @call_at_margin(person) }
     }
 
     before = @hands
@@ -173,6 +181,11 @@ test "every job, call and stop matches the model to the millisecond" (seed: Int)
 
 test "so do those of stations that hold several cars, or less than one" (seed: Int) {
   shift = uneven_shift(seed)
+  expect Simulator(shift, seed).run(1, keeps_log: true) == modeled_run(shift, seed)
+}
+
+test "so do those of shifts on which a task that runs long decides who calls" (seed: Int) {
+  shift = tight_shift(seed)
   expect Simulator(shift, seed).run(1, keeps_log: true) == modeled_run(shift, seed)
 }
 

@@ -1,4 +1,5 @@
-import ./fixtures { random_shift, roof, shift_of }
+import ./fixtures { random_shift, roof, shift_of, tight_shift, uneven_shift }
+import ./history { History }
 
 fn run_of(entries: Str, sequence: Str) -> Run {
   Simulator(shift_of(entries, sequence), 1).run(1, keeps_log: true)
@@ -94,6 +95,26 @@ test "two calls at once are answered in turn, with a walk between them" {
 test "each call goes to the free relief worker who can get there first" {
   relief = "relief Ana: walk 1.1 m/s, at B, from A\nrelief Beto: walk 1.1 m/s, at A, to B"
   expect relief_work(run_of("{two_calls}\n{relief}", "SP")) == [(2, 1, 62_500), (3, 0, 62_500)]
+}
+
+test "nobody is at or past her margin with a task not begun, unless she calls, and just once" (
+  seed: Int,
+) {
+  for shift in [tight_shift(seed), random_shift(seed), uneven_shift(seed)] {
+    run = Simulator(shift, seed).run(1, keeps_log: true)
+    history = History(shift.line.cycle_ms, run.stops)
+    for work in run.log {
+      (station, slot) = (work.station, work.job.slot)
+      margin = shift.line.stations[station].end - shift.line.margin
+      is_kept_waiting = run.log.any(other => {
+        other.station == station and other.job.slot == slot and other.began < work.began
+      })
+
+      if is_kept_waiting and history.place_of(slot, work.began - 1) >= margin {
+        expect run.calls.count(call => call == Call { station, slot }) == 1
+      }
+    }
+  }
 }
 
 // How long each job took, by its car's id, its station and its task.
