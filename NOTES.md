@@ -3,10 +3,6 @@
 ## Open questions
 The spec is a short brief. These are the answers that the program assumes.
 
-- **When does a worker call?** As she begins a task, if the standard times say that she can't finish
-  the car in time, and there's another task on it to hand over. So a task that just runs long can
-  stop the line with no call, while a relief worker stands by, unless `margin` allows for that.
-  Should a worker also call in the middle of a task, as she crosses the margin or reaches the end?
 - **How much must a new post save?** Any time at all, so a plan may move several people to save less
   than a tenth of a second. Should a post have to clear the same bar as a swap?
 
@@ -20,6 +16,8 @@ The spec is a short brief. These are the answers that the program assumes.
 6. A plan is never forecast to stop the line for longer than the shift as it was entered.
 7. The same files and seed always give the same answer.
 8. Every car in the sequence is in the forecast, or the file is refused.
+9. No worker is carried past her margin, or holds the line, with a task on her car that nobody has
+   begun, without having called.
 
 ## Other rules
 - A shift starts with an empty line, as its first car enters the first station, and lasts until all
@@ -28,6 +26,12 @@ The spec is a short brief. These are the answers that the program assumes.
   upstream of her station. During a stop, everyone carries on working and walking.
 - Task times follow a triangular distribution. A car's times depend on the seed, the run and its id
   as it's spelled, and not on its slot or on who does the work.
+- A worker calls at most once for a car, and only if it has a task at her station that nobody has
+  begun, besides the one in her hands. She calls as she begins a task, if the standard times would
+  finish the car past the margin, or in the middle of one, as the car reaches the margin. If her task
+  ends at that very moment, she begins the next, and the standard times decide.
+- With no margin, the station's end takes its place. A call there is made even though the line stops,
+  and help can arrive during the stop.
 - A relief worker takes whole tasks that nobody has begun, and only on the car that she was called
   to. So she can't help where a car has only one task.
 - A station's tasks are begun in the order listed, but any two on a car may overlap, as the line file
@@ -35,7 +39,10 @@ The spec is a short brief. These are the answers that the program assumes.
 - A relief worker waits halfway along her station, and walks back there when she's free. She can be
   called while she's on the way back.
 - Calls are answered oldest first, each by the one free relief worker who covers the station and can
-  get there first. She turns back if the worker begins the car's last task before she arrives.
+  get there first. She turns back if the worker begins the car's last task before she arrives. Of
+  calls that are made at the same moment, the furthest upstream is the oldest.
+- Who can get there first is judged as if the line went on moving, or standing, as it was just before.
+  That goes for a call at the moment that it stops, too.
 - Stations that hold the line at once make one stop. It's put down to the last to finish, so that the
   stations add up to the total.
 - A permitted swap is between two unlocked cars that are at most `--reach` places apart. "A few" is

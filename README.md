@@ -118,7 +118,7 @@ relief Mateo: walk 1.3 m/s
 ```
 | Entry | Meaning |
 |-|-|
-| `line` | Comes first. A car arrives every `cycle`, `spacing` behind the last. A task takes up to `variation` more or less than its standard time. A worker calls for help if she expects to finish past the end of her station, or within the optional `margin` of it. |
+| `line` | Comes first. A car arrives every `cycle`, `spacing` behind the last. A task takes up to `variation` more or less than its standard time. A worker with a task to hand over calls for help if she expects to finish past the end of her station, or within the optional `margin` of it. She also calls if a task runs long and carries her there. |
 | `options` | Every option that a task or a car may name, so that a misspelling is caught. |
 | `station` | One worker, and the stretch that she works in. List them in order. Enter a gap as a station with no tasks. |
 | `task` | Work for one person, at the station above it. It's for cars that have every `with` and no `without`. A relief worker only takes whole tasks, so list separately what two people could do side by side. |
@@ -178,7 +178,8 @@ runs aren't audited, and none of their figures are printed.
 - That simulated runs pass the audit, and that trials behave as reported runs do.
 - When workers call, who answers, that she only sets off once she's called, and that the line stops
   no longer than it has to. Whole runs are compared with a separate model that moves everyone a
-  millisecond at a time.
+  millisecond at a time. Another test checks that nobody passes her margin with a task not begun,
+  unless she calls.
 - A forecast's other totals, and the printed reports. One script compares this page's examples with
   the program. Another follows a printed plan by hand, and checks that it gets the promised forecast.
 - That task times follow their distribution, and how good the plans are. On short shifts with no

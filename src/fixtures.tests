@@ -109,7 +109,8 @@ pub fn uneven_shift(seed: Int) -> Shift {
 }
 
 // A short shift whose standard times about fill each station, so that luck decides who calls. Its
-// round lengths bring cars to the start of one station and the margin of another at the same moment.
+// round lengths bring cars to the start of one station and the margin of another at the same
+// moment.
 pub fn tight_shift(seed: Int) -> Shift {
   var rng = random.new(seed)
   var line = "line: cycle 1 s, spacing 2 m, variation 90%, margin {rng.below(2)} m\n"

@@ -38,7 +38,7 @@ pub fn Post.covers(self, station: Size) -> Bool { @first <= station <= @last }
 pub data Line {
   cycle_ms: Int,  // how often a car arrives while the line is moving
   variation: Variation,
-  margin: Int,  // a worker calls if she expects to finish nearer than this to the end
+  margin: Int,  // a worker calls if she expects to finish, or is carried, this near the end
   options: List<Text>,
   stations: List<Station>,
   relief: List<Relief>,

@@ -1,5 +1,5 @@
 // Steps a shift from one event to the next: someone meets a car or finishes a task, or an
-// unfinished car reaches the end of a station.
+// unfinished car reaches the margin or the end of a station.
 import ./agenda { Agenda }
 import ./line { conveyor_pace }
 import ./luck { Luck }
@@ -51,6 +51,7 @@ pub fn Simulator.run(self, number: Int, keeps_log: Bool = false) -> Run {
     conveyor: Conveyor { cycle_ms: line.cycle_ms },
     dues: Agenda(people.size),
     deadlines: Agenda(people.size),
+    margins: Agenda(line.stations.size),
     people,
     jobs_begun: List.filled(line.stations.size, 0),
   }
@@ -102,6 +103,7 @@ type Floor {
   people: List<Person>,
   dues: Agenda,                     // each person's `due`
   deadlines: Agenda,                // the deadline of each person's visit
+  margins: Agenda,                  // the `moved_ms` at which each worker calls, if still busy
   jobs_begun: List<Int>,            // for each station
   open_calls: List<OpenCall> = [],  // oldest first
   run: Run = Run {},
@@ -119,11 +121,21 @@ fn Floor.next_visit(self, station: Size) -> Visit? {
   Visit { station, slot, start: bounds.start, deadline: @conveyor.moved_ms_at(slot, bounds.end) }
 }
 
-// Does all that's due at this moment.
+// Does all that's due at this moment. Workers take their turns from upstream down, which puts their
+// calls in that order, and one whose task ends just at the margin begins the next first.
 fn Floor.act(edit self) {
-  while @dues.earliest().at == @conveyor.now {
-    person = @dues.earliest().person
-    if @people[person].activity is :working(_) { @move_on(person) } else { @begin_job(person) }
+  loop {
+    (due, margin) = (@dues.earliest(), @margins.earliest())
+    is_due = due.at == @conveyor.now
+    if margin.at == @conveyor.moved_ms and not (is_due and due.person <= margin.person) {
+      @open_call(@people[margin.person].visit() else panic("she's in the middle of a task"))
+    } else if not is_due {
+      break
+    } else if @people[due.person].activity is :working(_) {
+      @move_on(due.person)
+    } else {
+      @begin_job(due.person)
+    }
   }
 
   @answer_calls()
@@ -169,9 +181,14 @@ fn Floor.begin_job(edit self, person: Size) {
   }
 
   if @waiting_jobs(station).first()?.slot != job.slot {
+    @margins.set(station, never_ms)
     @close_call(visit)
   } else if is_behind {
     @open_call(visit)
+  } else if person == station {
+    // Most tasks end short of the margin even if the line keeps moving, and needn't be watched.
+    at = visit.deadline - @shift.line.margin / conveyor_pace
+    if @conveyor.moved_ms + ms > at { @margins.set(station, at) }
   }
 }
 
@@ -189,6 +206,7 @@ fn Floor.is_behind(self, visit: Visit) -> Bool {
 }
 
 fn Floor.open_call(edit self, visit: Visit) {
+  @margins.set(visit.station, never_ms)
   if @open_calls.any(call => call.visit == visit) { return }
   @open_calls.push(OpenCall { visit })
   @run.calls.push(Call { station: visit.station, slot: visit.slot })
@@ -241,7 +259,8 @@ fn Floor.pass_to_next_event(edit self) -> Bool {
 
   due = @dues.earliest().at
   if @conveyor.is_moving {
-    @conveyor.pass(min(due - @conveyor.now, room_ms))
+    to_margin_ms = @margins.earliest().at - @conveyor.moved_ms
+    @conveyor.pass(min(due - @conveyor.now, min(room_ms, to_margin_ms)))
   } else {
     held = @car_at_boundary()
     at = if was_moving { @conveyor.now } else { (@run.stops.pop() else panic("it has stopped")).at }

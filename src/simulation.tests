@@ -97,6 +97,55 @@ test "each call goes to the free relief worker who can get there first" {
   expect relief_work(run_of("{two_calls}\n{relief}", "SP")) == [(2, 1, 62_500), (3, 0, 62_500)]
 }
 
+const long_task = """
+  station A: length 6 m, walk 1.1 m/s
+    task Long: time 50 s
+    task Short: time 1 s
+  """
+
+// The first run in which the shift's first task at this station holds the line for over 5 s.
+fn unlucky_run(shift: Shift, station: Size = 0) -> Run {
+  simulator = Simulator(shift, 1)
+  for number in 1..=100 {
+    run = simulator.run(number, keeps_log: true)
+    first = run.log.first_where(work => work.station == station) else break
+    if first.ended - first.began > 65_000 { return run }
+  }
+
+  panic("no task ran that long")
+}
+
+test "help that's called at the end of a station can arrive during the stop" {
+  run = unlucky_run(shift_of("{long_task}\nrelief Ana: walk 1.5 m/s, at A", "P", variation: 90))
+  expect run.stops[0].at == 60_000
+  expect run.log[1].person == 1 and run.log[1].began == 62_000
+}
+
+test "a worker doesn't call for a task on the next car" {
+  entries = long_task.replace("1 s", "1 s, with sunroof")
+  run = unlucky_run(shift_of(entries, "PS", variation: 90))
+  expect not run.calls.has(Call { station: 0, slot: 0 })
+}
+
+test "if her task ends just at the margin, she only calls if there's another after the next" {
+  (more, early_ms, calls) = each(("", 0, 0), ("", 1, 1), ("task Last: time 1 s", 0, 1))
+  var shift = shift_of("{long_task.replace("6 m", "10 m")}\n{more}", "P", variation: 90)
+  shift.line.margin = (100_000 - unlucky_run(shift).log[0].ended + early_ms) * 1000
+  expect unlucky_run(shift).calls.size == calls
+}
+
+test "of two kinds of call at the same moment, the one upstream is older" {
+  // After a minute, the car leaves A and enters B.
+  behind = "station B: length 6 m, walk 1.1 m/s\ntask One: time 50 s\ntask Two: time 20 s"
+  run = unlucky_run(shift_of("{long_task}\n{behind}", "P", variation: 90))
+  expect run.calls == [Call { station: 0, slot: 0 }, Call { station: 1, slot: 0 }]
+
+  // After two, the third car enters B as the first leaves A.
+  entries = "{behind.replace("0 s", "0 s, with sunroof")}\n{long_task}"
+  reversed = unlucky_run(shift_of(entries, "PPS", variation: 90), station: 1)
+  expect reversed.calls[..2] == [Call { station: 0, slot: 2 }, Call { station: 1, slot: 0 }]
+}
+
 test "nobody is at or past her margin with a task not begun, unless she calls, and just once" (
   seed: Int,
 ) {
