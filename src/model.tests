@@ -1,6 +1,7 @@
 // A slow model of a run, which moves every car and person a millisecond at a time. It shares only
 // the shift and the drawn task times with the simulation.
 import ./fixtures { random_shift, roof, shift_of, tight_shift, uneven_shift }
+import ./history { History }
 import ./luck { Luck }
 import ./shift { Job, Shift }
 import ./simulation { Call, Run, Simulator, Stop, Work }
@@ -186,6 +187,21 @@ test "so do those of stations that hold several cars, or less than one" (seed: I
 
 test "so do those of shifts on which a task that runs long decides who calls" (seed: Int) {
   shift = tight_shift(seed)
+  expect Simulator(shift, seed).run(1, keeps_log: true) == modeled_run(shift, seed)
+}
+
+test "so do those in which a task outlasts a stop, and then ends just at the margin" (seed: Int) {
+  // With no relief workers, the margin can be moved without changing when a task ends.
+  var shift = tight_shift(seed)
+  (shift.line.relief, shift.posts) = ([], [])
+  run = Simulator(shift, seed).run(1, keeps_log: true)
+  work = run.log.first_where(work => {
+    work.job.task == 0
+      and run.stops.any(stop => work.began < stop.at and stop.at + stop.ms < work.ended)
+  }) else return
+
+  place = History(shift.line.cycle_ms, run.stops).place_of(work.job.slot, work.ended)
+  shift.line.margin = shift.line.stations[work.station].end - place
   expect Simulator(shift, seed).run(1, keeps_log: true) == modeled_run(shift, seed)
 }
 
