@@ -347,3 +347,89 @@ test "with no margin she calls at the end, even if help then comes too late" wit
     expect run_command("forecast headliner one --runs 1 --seed 24") == printed(expected)
   })
 }
+
+test "plan moves someone to save a second, and not for less" with scenarios {
+  lamp = """
+    line: cycle 60 s, spacing 6 m, variation 0%
+    options: sunroof
+    station Roof: length 6 m, walk 1 m/s
+      task Fit the headliner: time 60 s
+      task Clip the lamp: time 0.9 s
+    station Seats: length 6 m, walk 1 m/s
+      task Bolt in the seats: time 40 s
+    relief Ana: walk 1.4 m/s, at Seats
+    """
+  stays = """
+    1 car, one every 60.0 s. Figures are for one shift, averaged over 100 runs with seed 1.
+
+                Stops  Time lost  9 in 10 within
+    As entered    1.0      0.9 s           0.9 s
+
+    No new posts were found that save 1.0 s or more
+    Relief  Post      Tasks  Working
+    Ana     at Seats    0.0    0.0 s
+
+    No permitted swap was found that saves 1.0 s or more.
+
+    Costliest stops that remain
+    When  Station  Slot  Car  Chance  Lasts  Pattern
+    0h01  Roof        1  K1     100%  0.9 s  -
+    """
+  moves = """
+    1 car, one every 60.0 s. Figures are for one shift, averaged over 100 runs with seed 1.
+
+                    Stops  Time lost  9 in 10 within
+    As entered        1.0      1.0 s           1.0 s
+    With the posts    0.0      0.0 s           0.0 s
+
+    Post the relief workers like this
+    Relief  Post     Tasks  Working
+    Ana     at Roof    1.0    1.0 s
+
+    No swaps are needed.
+    """
+  with_files(() => {
+    write_file("one", one_car)
+    write_file("lamp", lamp)
+    expect run_command("plan lamp one") == printed(stays)
+    write_file("lamp", lamp.replace("0.9 s", "1 s"))
+    expect run_command("plan lamp one") == printed(moves)
+  })
+}
+
+test "plan doesn't have two people trade places to save less than a second" with scenarios {
+  trade = """
+    line: cycle 60 s, spacing 6 m, variation 0%
+    options: sunroof
+    station Roof: length 6 m, walk 1 m/s
+      task Fit the headliner: time 30 s
+      task Bolt in the sunroof: time 58.5 s
+    station Seats: length 6 m, walk 1 m/s
+      task Bolt in the seats: time 40 s
+      task Fit the bench: time 40 s
+    relief Ana: walk 1.4 m/s, at Seats
+    relief Luz: walk 1.1 m/s, at Roof
+    """
+  expected = """
+    1 car, one every 60.0 s. Figures are for one shift, averaged over 100 runs with seed 1.
+
+                Stops  Time lost  9 in 10 within
+    As entered    1.0      1.0 s           1.0 s
+
+    No new posts were found that save 1.0 s or more
+    Relief  Post      Tasks  Working
+    Ana     at Seats    1.0   40.0 s
+    Luz     at Roof     1.0   58.5 s
+
+    No permitted swap was found that saves 1.0 s or more.
+
+    Costliest stops that remain
+    When  Station  Slot  Car  Chance  Lasts  Pattern
+    0h01  Roof        1  K1     100%  1.0 s  -
+    """
+  with_files(() => {
+    write_file("one", one_car)
+    write_file("trade", trade)
+    expect run_command("plan trade one") == printed(expected)
+  })
+}
