@@ -15,9 +15,10 @@ pub type Plan {
   pub readonly order: Resequencing,
   pub readonly savings_ms: List<Int>,  // what each swap adds to those before it, over all the runs
 }
-  // The posts come first, on the entered sequence, and only change if that loses less time.
+  // The posts come first, on the entered sequence, and only change if that saves a second a shift.
   claim @posted.shift.line == @entered.shift.line and @posted.shift.cars == @entered.shift.cars
-  claim @posted.shift.posts == @entered.shift.posts or @posted.stopped_ms() < @entered.stopped_ms()
+  claim @posted.shift.posts == @entered.shift.posts
+    or @posted.stopped_ms() + @entered.sampling.runs * 1000 <= @entered.stopped_ms()
   claim @posted.stopped_ms() <= @entered.stopped_ms()
 
   // The swaps then change nothing but the sequence.

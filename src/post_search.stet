@@ -12,12 +12,13 @@ pub fn improve_posts(entered: Forecast) -> Forecast {
   claim result.shift.line == entered.shift.line and result.shift.cars == entered.shift.cars
   claim result.sampling == entered.sampling and result.stopped_ms() <= entered.stopped_ms()
 
-  // Posts only change if that loses less time, and that goes for each person's too.
-  claim result.shift.posts == entered.shift.posts or result.stopped_ms() < entered.stopped_ms()
+  // Posts only change if that saves a second a shift, and that goes for each person's too.
+  claim result.shift.posts == entered.shift.posts
+    or result.stopped_ms() + entered.sampling.runs * 1000 <= entered.stopped_ms()
   claim every relief, post in entered.shift.posts {
     result.shift.posts[relief] == post
-      or result.stopped_ms()
-        < Forecast(with_post(result.shift, relief, post), result.sampling).stopped_ms()
+      or result.stopped_ms() + entered.sampling.runs * 1000
+        <= Forecast(with_post(result.shift, relief, post), result.sampling).stopped_ms()
   }
 
   var best = search(entered)
