@@ -1,10 +1,9 @@
 # Notes
 
 ## Open questions
-The spec is a short brief. These are the answers that the program assumes.
-
-- **How much must a new post save?** Any time at all, so a plan may move several people to save less
-  than a tenth of a second. Should a post have to clear the same bar as a swap?
+- **Should two people who trade places have to save a second between them, on top of the others'
+  moves?** Today they needn't. Each passes the test for one person, since putting her alone back
+  leaves a station uncovered, and someone else's move can pass the test for the posts together.
 
 ## Rules that must always hold
 1. Every car gets each task that it requires exactly once, and no other task.
@@ -18,6 +17,7 @@ The spec is a short brief. These are the answers that the program assumes.
 8. Every car in the sequence is in the forecast, or the file is refused.
 9. No worker is carried past her margin, or holds the line, with a task on her car that nobody has
    begun, without having called.
+10. Nobody's post changes for less than a second a shift.
 
 ## Other rules
 - A shift starts with an empty line, as its first car enters the first station, and lasts until all
@@ -47,7 +47,11 @@ The spec is a short brief. These are the answers that the program assumes.
   stations add up to the total.
 - A permitted swap is between two unlocked cars that are at most `--reach` places apart. "A few" is
   `--swaps`, and no car is moved twice.
-- A plan chooses posts first, and then swaps. Nobody's post changes unless that loses less time.
+- A plan chooses posts first, and then swaps.
+- On the reported runs, before any swaps, the new posts together have to save at least a second a
+  shift. So does each person's: putting her alone back at her entered post has to lose at least a
+  second a shift more. That goes for widening what she covers, and for someone who had no post. The
+  swaps' test against chance doesn't apply to posts.
 - A swap is only suggested if it saves at least a second a shift, and more than twice the standard
   error of that saving. `plan` accepts `--runs 1`, where there's no such error, so saving a second is
   enough. A swap's saving is on top of the posts and of the swaps listed above it. Cars that need the

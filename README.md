@@ -142,8 +142,8 @@ K102,,
   the plan's swaps, which keep to `--swaps` and `--reach`, and move no car twice.
 - A plan keeps your line's task times and walking speeds. Its forecast of time lost is no more than
   that of the shift as entered. That's about the simulated runs, and not a promise for a real shift.
-- Posts only change if that loses less time. Before any swaps, putting any one relief worker back at
-  her entered post would lose more.
+- Posts only change if that saves at least a second a shift, before any swaps. For each relief worker
+  whose post changes, putting her alone back at her entered post would lose at least a second more.
 - Each swap is between cars with different tasks, and saves at least a second a shift. Those savings
   add up to what the plan gains on top of its posts.
 - The step that adds a swap first tests that its gain is more than chance. That test's arithmetic is

@@ -7,6 +7,9 @@ import ./simulation { Run, Simulator }
 
 pub type RunCount = Int where 1 <= it <= 1000
 
+// Moving someone, or pulling two cars out of the sequence, isn't worth it for less in a shift.
+pub const least_saving_ms = 1000
+
 // A forecast uses the runs that are numbered from 1 to `runs`.
 pub data Sampling { seed: Int, runs: RunCount }
 
@@ -109,6 +112,11 @@ fn Forecast.add(edit self, run: Run) {
 
 pub fn Forecast.stops(self) -> Int { @stations.sum(station => station.stops) }
 pub fn Forecast.stopped_ms(self) -> Int { @stopped_ms_by_run.sum() }
+
+// Whether the saving over another forecast of the same runs is worth a change.
+pub fn Forecast.saves_enough_over(self, other: Forecast) -> Bool {
+  other.stopped_ms() - @stopped_ms() >= least_saving_ms * @sampling.runs
+}
 
 // Whether the saving over another forecast of the same runs is more than twice its standard error.
 // Any change reshuffles who is free for later calls, so a smaller one may well be chance.

@@ -117,7 +117,8 @@ test "plan posts a relief worker" with scenarios {
   with_files(() => {
     write_file("spare", "{line_text}\nrelief Ana: walk 1.4 m/s")
     expect run_command("plan spare cars --runs 1") == printed(expected)
-    expect run_command("plan posted cars").stdout.contains("No better posts were found")
+    expect run_command("plan posted cars").stdout
+      .contains("No new posts were found that save 1.0 s or more\n")
   })
 }
 

@@ -5,9 +5,6 @@ import ./resequencing { Resequencing, SwapLimits }
 import ./shift { Shift }
 import ./swap_search { changes_the_work, promising_swaps }
 
-// Pulling two cars out of the sequence isn't worth it for less than this in a shift.
-pub const least_saving_ms = 1000
-
 pub type Plan {
   pub readonly entered: Forecast,
   pub readonly posted: Forecast,   // with the new posts, before any swap
@@ -86,14 +83,11 @@ fn Plan.add_swap(edit self) -> Bool {
   for swap in promising_swaps(@planned.shift, @order, sampling.seed) {
     order = @order.after(swap)
     swapped = Forecast(@planned.shift.with_cars(order.cars), sampling)
-    saving_ms = @planned.stopped_ms() - swapped.stopped_ms()
-    if saving_ms < least_saving_ms * sampling.runs or not swapped.clearly_beats(@planned) {
-      continue
-    }
+    if not swapped.saves_enough_over(@planned) or not swapped.clearly_beats(@planned) { continue }
 
+    @savings_ms.push(@planned.stopped_ms() - swapped.stopped_ms())
     @order = order
     @planned = swapped
-    @savings_ms.push(saving_ms)
     return true
   }
 

@@ -1,8 +1,8 @@
 // What `keepup plan` prints.
 import unicode { format_table }
-import ./forecast { Forecast }
+import ./forecast { Forecast, least_saving_ms }
 import ./forecast_report
-import ./plan { Plan, least_saving_ms }
+import ./plan { Plan }
 import ./wording { mean, mean_time }
 
 pub fn text(plan: Plan) -> Text {
@@ -54,7 +54,7 @@ fn posts(plan: Plan) -> Text {
   title = if has_new_posts(plan) {
     "Post the relief workers like this"
   } else {
-    "No better posts were found"
+    "No new posts were found that save {mean_time(least_saving_ms)} or more"
   }
 
   "{title}\n{forecast_report.relief(plan.planned)}"

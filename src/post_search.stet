@@ -21,31 +21,36 @@ pub fn improve_posts(entered: Forecast) -> Forecast {
         <= Forecast(with_post(result.shift, relief, post), result.sampling).stopped_ms()
   }
 
-  var best = search(entered)
-  loop {
-    best = without_a_move(best, entered.shift.posts) else return best
-  }
+  if entered.shift.posts.is_empty() { return entered }
+
+  needs = station_needs(entered.shift, entered.sampling.seed)
+  without_small_moves(search(entered, needs), entered)
 }
 
-// Sends someone back to her entered post, if the others' moves have made hers needless.
+// The search may move someone for less than a second, since that can lead to a larger gain, as when
+// two stations hold the line at once. This takes back the moves that didn't.
+fn without_small_moves(found: Forecast, entered: Forecast) -> Forecast {
+  var best = found
+  while without_a_move(best, entered.shift.posts) is some(undone) { best = undone }
+  if best.saves_enough_over(entered) { best } else { entered }
+}
+
+// Sends someone back to her entered post, if her move adds too little to the others'.
 fn without_a_move(moved: Forecast, entered: [Post?]) -> Forecast? {
   for relief, post in entered {
     if moved.shift.posts[relief] == post { continue }
     undone = Forecast(with_post(moved.shift, relief, post), moved.sampling)
-    if undone.stopped_ms() <= moved.stopped_ms() { return undone }
+    if not moved.saves_enough_over(undone) { return undone }
   }
 
   none
 }
 
-fn search(entered: Forecast) -> Forecast {
+fn search(entered: Forecast, needs: [Need]) -> Forecast {
   claim result.shift.line == entered.shift.line and result.shift.cars == entered.shift.cars
   claim result.shift.posts.size == entered.shift.posts.size and result.sampling == entered.sampling
   claim identical(result, entered) or result.stopped_ms() < entered.stopped_ms()
 
-  if entered.shift.posts.is_empty() { return entered }
-
-  needs = station_needs(entered.shift, entered.sampling.seed)
   callers = needs.map(need => need.station)
   adjusted = move_in_turn(entered, callers)
   if entered.shift.posts.size == 1 or adjusted.stopped_ms() == 0 { return adjusted }

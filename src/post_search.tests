@@ -27,7 +27,7 @@ test "two stations that are far apart get one each" {
 }
 
 test "two are posted together if neither would gain anything alone" {
-  first = "station A: length 3 m, walk 1 m/s\ntask X: time 2 s, with sunroof\ntask Y: time 28.5 s, with sunroof"
+  first = "station A: length 3 m, walk 1 m/s\ntask X: time 3 s, with sunroof\ntask Y: time 28.5 s, with sunroof"
   gap = "station Gap: length 3 m, walk 1 m/s"
   second = first.replace("A", "B").replace("with", "without")
   expect posts_for([first, gap, second, ana, "relief Beto: walk 1.4 m/s"], "PS") == ["at A", "at B"]
