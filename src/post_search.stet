@@ -24,7 +24,13 @@ pub fn improve_posts(entered: Forecast) -> Forecast {
   if entered.shift.posts.is_empty() { return entered }
 
   needs = station_needs(entered.shift, entered.sampling.seed)
-  without_small_moves(search(entered, needs), entered)
+  found = search(entered, needs)
+  kept = without_small_moves(found, entered)
+  if kept.stopped_ms() <= found.stopped_ms() { return kept }
+
+  // The small moves may have shared out a gain that one person could have had alone.
+  retried = without_small_moves(move_in_turn(kept, needs, allows_small_moves: false), entered)
+  if retried.stopped_ms() < kept.stopped_ms() { retried } else { kept }
 }
 
 // The search may move someone for less than a second, since that can lead to a larger gain, as when
@@ -51,19 +57,18 @@ fn search(entered: Forecast, needs: [Need]) -> Forecast {
   claim result.shift.posts.size == entered.shift.posts.size and result.sampling == entered.sampling
   claim identical(result, entered) or result.stopped_ms() < entered.stopped_ms()
 
-  callers = needs.map(need => need.station)
-  adjusted = move_in_turn(entered, callers)
+  adjusted = move_in_turn(entered, needs)
   if entered.shift.posts.size == 1 or adjusted.stopped_ms() == 0 { return adjusted }
 
   // Some gains take two moves at once, as when two people who cover the whole line should each take
   // half. So the search also starts afresh, with the line divided among them.
-  divided =
-    move_in_turn(Forecast(with_line_divided(entered.shift, needs), entered.sampling), callers)
+  divided = move_in_turn(Forecast(with_line_divided(entered.shift, needs), entered.sampling), needs)
   if divided.stopped_ms() < adjusted.stopped_ms() { divided } else { adjusted }
 }
 
 // Looks for a better post for each relief worker in turn, while the others stay where they are.
-fn move_in_turn(start: Forecast, callers: [Size]) -> Forecast {
+fn move_in_turn(start: Forecast, needs: [Need], allows_small_moves: Bool = true) -> Forecast {
+  callers = needs.map(need => need.station)
   relief_count = start.shift.posts.size
   var best = start, settled = 0
   for turn in 0..rounds * relief_count {
@@ -75,6 +80,7 @@ fn move_in_turn(start: Forecast, callers: [Size]) -> Forecast {
     if post == best.shift.posts[relief] { continue }
 
     moved = Forecast(with_post(best.shift, relief, post), best.sampling)
+    if not allows_small_moves and not moved.saves_enough_over(best) { continue }
     if moved.stopped_ms() < best.stopped_ms() { (best, settled) = (moved, 1) }
   }
 

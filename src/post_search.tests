@@ -60,6 +60,28 @@ test "a move is taken back once someone else's makes it needless" {
   expect posts == ["at A", "at B"]
 }
 
+// With one car and no help, this station holds the line for as long as its last task takes.
+fn overrun(name: Str, seconds: Str) -> Text {
+  "station {name}: length 6 m, walk 1.1 m/s\ntask Long: time 60 s\ntask Last: time {seconds} s"
+}
+
+test "each person has to save a second, even if another saves much more" {
+  (seconds, widened, posted) = each(("0.999", "at A", "no post"), ("1", "at A, to B", "at B"))
+  stations = "{overrun("A", "20")}\n{overrun("B", seconds)}"
+  expect posts_for([stations, "{ana}, at A"], "P") == [widened]
+
+  // These two are too slow to cover both stations alone.
+  relief = "relief Ana: walk 0.11 m/s\nrelief Beto: walk 0.11 m/s"
+  expect posts_for([stations, relief], "P") == ["at A", posted]
+}
+
+test "a move that saves too little doesn't hide someone else's that saves enough" {
+  // Ana could save 0.95 s by covering B too. Beto is quicker, and saves all 1.3 s alone.
+  busy = "station A: length 6 m, walk 1.1 m/s\ntask One: time 30 s\ntask Two: time 56.6 s"
+  relief = "relief Ana: walk 0.7 m/s, at A\nrelief Beto: walk 1 m/s"
+  expect posts_for([busy, overrun("B", "1.3"), relief], "P") == ["at A", "at A, to B"]
+}
+
 test "the line is divided by its calls, with a station for everyone while they last" {
   shift = shift_of("{roof}\n{ana}\nrelief Beto: walk 1 m/s", "P")
   needs = [(1, 2), (2, 5), (4, 3), (7, 4)].map(((station, calls)) => Need { station, calls })
