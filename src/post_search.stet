@@ -33,9 +33,24 @@ pub fn improve_posts(entered: Forecast) -> Forecast {
   if retried.stopped_ms() < kept.stopped_ms() { retried } else { kept }
 }
 
+spec fn differs_only_in_posts(a: Forecast, b: Forecast) -> Bool {
+  a.shift.line == b.shift.line
+    and a.shift.cars == b.shift.cars
+    and a.shift.posts.size == b.shift.posts.size
+    and a.sampling == b.sampling
+}
+
 // The search may move someone for less than a second, since that can lead to a larger gain, as when
 // two stations hold the line at once. This takes back the moves that didn't.
 fn without_small_moves(found: Forecast, entered: Forecast) -> Forecast {
+  proved require differs_only_in_posts(found, entered)
+  claim differs_only_in_posts(result, entered)
+  claim identical(result, entered) or result.saves_enough_over(entered)
+  claim every relief, post in entered.shift.posts {
+    result.shift.posts[relief] == post
+      or result.saves_enough_over(Forecast(with_post(result.shift, relief, post), result.sampling))
+  }
+
   var best = found
   while without_a_move(best, entered.shift.posts) is some(undone) { best = undone }
   if best.saves_enough_over(entered) { best } else { entered }
@@ -53,8 +68,7 @@ fn without_a_move(moved: Forecast, entered: [Post?]) -> Forecast? {
 }
 
 fn search(entered: Forecast, needs: [Need]) -> Forecast {
-  claim result.shift.line == entered.shift.line and result.shift.cars == entered.shift.cars
-  claim result.shift.posts.size == entered.shift.posts.size and result.sampling == entered.sampling
+  claim differs_only_in_posts(result, entered)
   claim identical(result, entered) or result.stopped_ms() < entered.stopped_ms()
 
   adjusted = move_in_turn(entered, needs)
@@ -68,6 +82,8 @@ fn search(entered: Forecast, needs: [Need]) -> Forecast {
 
 // Looks for a better post for each relief worker in turn, while the others stay where they are.
 fn move_in_turn(start: Forecast, needs: [Need], allows_small_moves: Bool = true) -> Forecast {
+  claim differs_only_in_posts(result, start)
+
   callers = needs.map(need => need.station)
   relief_count = start.shift.posts.size
   var best = start, settled = 0
@@ -88,6 +104,11 @@ fn move_in_turn(start: Forecast, needs: [Need], allows_small_moves: Bool = true)
 }
 
 fn with_post(shift: Shift, relief: Size, post: Post?) -> Shift {
+  // Her post changes, and nothing else does.
+  claim result.line == shift.line and result.cars == shift.cars
+  claim result.posts.size == shift.posts.size and result.posts[relief] == post
+  claim every other, kept in shift.posts { other == relief or result.posts[other] == kept }
+
   var changed = shift
   changed.posts[relief] = post
   changed
