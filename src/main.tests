@@ -434,3 +434,13 @@ test "plan doesn't have two people trade places to save less than a second" with
     expect run_command("plan trade one") == printed(expected)
   })
 }
+
+const not_utf8 = "it isn't UTF-8 text"
+
+test "a sequence in Windows-1252 is refused, with how to save it" with scenarios {
+  with_files(() => {
+    write_file("plain", concat(["car,options,locked\r\nK1,,s", [u8(0xed)], "\r\n"]))
+    expect run_command("forecast line plain")
+      == refused("plain: {not_utf8}: save it as \"CSV UTF-8\"")
+  })
+}
