@@ -444,3 +444,25 @@ test "a sequence in Windows-1252 is refused, with how to save it" with scenarios
       == refused("plain: {not_utf8}: save it as \"CSV UTF-8\"")
   })
 }
+
+type HighByte = u8 where it >= 0x80
+
+test "every command says how to save a sequence that isn't UTF-8, but not a line file" (
+  position: u16,
+  byte: HighByte,
+) with scenarios {
+  with_files(() => {
+    for name in ["line", "cars"] {
+      var bytes = read_file_bytes(name) else panic("the machine starts with it")
+      bytes[Int(position) % bytes.size] = byte
+      write_file("bad_{name}", bytes)
+    }
+
+    for (command, rest) in [("forecast", ""), ("plan", ""), ("trace", "Roof")] {
+      expect run_command("{command} line bad_cars {rest}")
+        == refused("bad_cars: {not_utf8}: save it as \"CSV UTF-8\"")
+      expect run_command("{command} bad_line cars {rest}") == refused("bad_line: {not_utf8}")
+      expect run_command("{command} line gone {rest}") == refused("gone: no such file or folder")
+    }
+  })
+}
