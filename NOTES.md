@@ -60,6 +60,7 @@
 - Names and car ids are compared without regard to case. Two cars can't have the same id.
 - In a sequence, a line break is an LF or a CR. A quote that's still open at one is reported before
   any other mistake in the file, at the line on which its row begins.
+- A file that isn't UTF-8 is refused. For a sequence, the message says to save it as "CSV UTF-8".
 - A line file can't have control characters other than tabs, even in a comment.
 - Numbers need their unit and have at most three decimals. The cycle is 1 to 3600 s, a task 0.1 to
   3600 s, a station or the spacing 1 to 100 m, the margin up to 100 m and the variation up to 90%.

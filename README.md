@@ -125,8 +125,9 @@ relief Mateo: walk 1.3 m/s
 | `relief` | She stands `at` a station, and answers calls `from` one `to` another, or else only at her own. Without `at`, she answers none, and `plan` looks for a post for her. |
 
 ## The car sequence
-A UTF-8 CSV, in build order. Options are separated by spaces. `locked` is `yes` or `sí` for a car
-that mustn't move, and otherwise `no` or blank. Other columns are ignored.
+A UTF-8 CSV, in build order. From a spreadsheet, save it as "CSV UTF-8". Options are separated by
+spaces. `locked` is `yes` or `sí` for a car that mustn't move, and otherwise `no` or blank. Other
+columns are ignored.
 
 Each row has to be on one line. A file is refused if any cell runs over a line break, even in a column
 that's ignored, since a note of two lines can't be told from two rows that stray quotes have joined.
@@ -174,7 +175,7 @@ runs aren't audited, and none of their figures are printed.
 **Checked by the compiler:** the program uses no clock, and no randomness but the seed's.
 
 **Only tested:**
-- Reading the files, including which cars are locked.
+- Reading the files, including that no car is lost, and which cars are locked.
 - That simulated runs pass the audit, and that trials behave as reported runs do.
 - When workers call, who answers, that she only sets off once she's called, and that the line stops
   no longer than it has to. Whole runs are compared with a separate model that moves everyone a

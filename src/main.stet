@@ -55,8 +55,21 @@ TraceOptions is cli.Cli { around as "--around CAR" }
 // The reason that a command can't be carried out.
 type Refusal { message: Text }
 
-fn read_file<T: Owned>(file: cli.File, parse: fn(Str) -> T fails Mistake) -> T {
-  text = io.read_text(file.path()) catch e { fail Refusal { message: "{e.unquoted()}" } }
+// `save_as` is the format to suggest if the file isn't UTF-8.
+fn read_file<T: Owned>(
+  file: cli.File,
+  parse: fn(Str) -> T fails Mistake,
+  save_as: Str? = none,
+) -> T {
+  text = io.read_text(file.path()) catch e {
+    var message = "{e.unquoted()}"
+    if e.reason is :not_utf8 and save_as is some(format) {
+      message.add(": save it as \"{format}\"")
+    }
+
+    fail Refusal { message }
+  }
+
   parse(text) catch mistake {
     place = if mistake.line_number is some(number) { "{file}:{number}" } else { "{file}" }
     fail Refusal { message: "{place}: {mistake.message}" }
@@ -66,7 +79,11 @@ fn read_file<T: Owned>(file: cli.File, parse: fn(Str) -> T fails Mistake) -> T {
 fn read_shift(line: cli.File, sequence: cli.File) -> Shift {
   described = read_file(line, text => line_file.parse(text))
   Shift {
-    cars: read_file(sequence, text => cars.parse(text, described.line.options)),
+    cars: read_file(
+      sequence,
+      text => cars.parse(text, described.line.options),
+      save_as: "CSV UTF-8",
+    ),
     line: described.line,
     posts: described.posts,
   }
