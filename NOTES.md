@@ -1,9 +1,7 @@
 # Notes
 
 ## Open questions
-- **Should two people who trade places have to save a second between them, on top of the others'
-  moves?** Today they needn't. Each passes the test for one person, since putting her alone back
-  leaves a station uncovered, and someone else's move can pass the test for the posts together.
+None.
 
 ## Rules that must always hold
 1. Every car gets each task that it requires exactly once, and no other task.
@@ -18,6 +16,9 @@
 9. No worker is carried past her margin, or holds the line, with a task on her car that nobody has
    begun, without having called.
 10. Nobody's post changes for less than a second a shift.
+11. No task is begun on a car until every task that the car gets and that it's after, directly or
+    through others, has ended.
+12. No forecast or plan has a relief worker working at a station that she doesn't know.
 
 ## Other rules
 - A shift starts with an empty line, as its first car enters the first station, and lasts until all
@@ -29,18 +30,31 @@
 - A worker calls at most once for a car, and only if it has a task at her station that nobody has
   begun, besides the one in her hands. She calls as she begins a task, if the standard times would
   finish the car past the margin, or in the middle of one, as the car reaches the margin. If her task
-  ends at that very moment, she begins the next, and the standard times decide.
+  ends at that very moment, she begins the next, and the standard times decide. A task that nobody
+  has begun counts, ready or not.
 - With no margin, the station's end takes its place. A call there is made even though the line stops,
   and help can arrive during the stop.
 - A relief worker takes whole tasks that nobody has begun, and only on the car that she was called
   to. So she can't help where a car has only one task.
-- A station's tasks are begun in the order listed, but any two on a car may overlap, as the line file
-  can't yet say otherwise. Steps that can't overlap should be entered as one task.
+- An `after` names a task that's listed above at the same station. A task is ready on a car once each
+  task that it's after has ended there, even at that very moment, whoever did it. If the car doesn't
+  get that task, it waits for whatever that one is after, and so on.
+- Whoever needs a task at a car begins the first listed that's ready and that nobody has begun. When
+  the worker ends a task, a relief worker who was already waiting there picks first. At any other tie
+  the worker does, as when the relief worker arrives or ends a task at that same moment.
+- A relief worker who finds tasks left, but none ready, waits beside the car and moves with it. She
+  isn't free for another call. Waiting isn't counted as "Working", or drawn in a trace.
+- A station's worker never waits for a task. If none that's left is ready, she leaves them all to the
+  relief worker, walks to her next car and doesn't come back. The car that she left still stops the
+  line if it reaches the end unfinished. She may call for her next car meanwhile, and another relief
+  worker may answer.
+- A relief worker with no `knows` knows every station. She may stand at, or walk through, one that she
+  doesn't know. A post that covers no station that she knows is refused.
 - A relief worker waits halfway along her station, and walks back there when she's free. She can be
   called while she's on the way back.
-- Calls are answered oldest first, each by the one free relief worker who covers the station and can
-  get there first. She turns back if the worker begins the car's last task before she arrives. Of
-  calls that are made at the same moment, the furthest upstream is the oldest.
+- Calls are answered oldest first, each by the one free relief worker who covers the station, knows
+  it and can get there first. She turns back if the worker begins the car's last task before she
+  arrives. Of calls that are made at the same moment, the furthest upstream is the oldest.
 - Who can get there first is judged as if the line went on moving, or standing, as it was just before.
   That goes for a call at the moment that it stops, too.
 - Stations that hold the line at once make one stop. It's put down to the last to finish, so that the
@@ -52,12 +66,20 @@
   shift. So does each person's: putting her alone back at her entered post has to lose at least a
   second a shift more. That goes for widening what she covers, and for someone who had no post. The
   swaps' test against chance doesn't apply to posts.
+- Two people who trade places needn't save a second between them, on top of the others' moves.
+- A new post covers a station that she knows, and she knows any `from` or `to` that it prints. A post
+  that doesn't change is printed as before, and no post is printed with `knows`.
+- Under its table of posts, new or not, `plan` names each station that no relief worker knows and that
+  loses at least a second a shift with the plan's posts and swaps, in line order. That's the time
+  that's put down to the station, before it's rounded. Someone with no post still knows her stations,
+  and a line with no relief workers gets no such lines.
 - A swap is only suggested if it saves at least a second a shift, and more than twice the standard
   error of that saving. `plan` accepts `--runs 1`, where there's no such error, so saving a second is
   enough. A swap's saving is on top of the posts and of the swaps listed above it. Cars that need the
   same tasks are never swapped.
 - Changes are picked on trial runs of their own, and then have to pay on the reported runs too.
-- Names and car ids are compared without regard to case. Two cars can't have the same id.
+- Names and car ids are compared without regard to case. Two cars can't have the same id. Giving an
+  `after` or a `knows` twice is harmless.
 - In a sequence, a line break is an LF or a CR. A quote that's still open at one is reported before
   any other mistake in the file, at the line on which its row begins.
 - A file that isn't UTF-8 is refused. For a sequence, the message says to save it as "CSV UTF-8".
