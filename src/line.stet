@@ -16,7 +16,13 @@ pub const hundred_percent = 100_000
 
 pub type TaskMs = Int where 100 <= it <= 3_600_000
 
-pub data Task { name: Text, standard_ms: TaskMs, needs: List<Text>, excludes: List<Text> }
+pub data Task {
+  name: Text,
+  standard_ms: TaskMs,
+  needs: List<Text>,
+  excludes: List<Text>,
+  after: List<Size> = [],  // the tasks that it waits for, which are above it at its station
+}
 
 // One worker's stretch of the line. Both ends are multiples of `conveyor_pace`, so a car reaches
 // them on a whole millisecond.

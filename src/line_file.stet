@@ -62,8 +62,15 @@ fn read_options(entry: Entry, key: Str, options: [Text]) -> List<Text> {
   })
 }
 
+fn read_after(entry: Entry, earlier: [Task]) -> List<Size> {
+  entry.values("after").map(name => {
+    earlier.find_where(task => is_same_name(task.name, name))
+      else fail entry.mistake("there's no task named `{name}` above this one at its station")
+  })
+}
+
 fn read_task(entry: Entry, earlier: [Task], options: [Text]) -> Task {
-  entry.allow_only(["time", "with", "without"])
+  entry.allow_only(["time", "with", "without", "after"])
   needs = read_options(entry, "with", options)
   excludes = read_options(entry, "without", options)
   if needs.first_where(option => excludes.has(option)) is some(both) {
@@ -75,6 +82,7 @@ fn read_task(entry: Entry, earlier: [Task], options: [Text]) -> Task {
     standard_ms: entry.thousandths("time", :task_time),
     needs,
     excludes,
+    after: read_after(entry, earlier),
   }
 }
 

@@ -46,6 +46,28 @@ test "a relief worker may have no post, one station or several" {
   expect file.posts == [none, Post { at: 0, first: 0, last: 0 }, Post { at: 1, first: 0, last: 2 }]
 }
 
+test "a task is after any of those above it, whatever their case, and even twice" {
+  tasks = parse("""
+    {top}
+    task Panel: time 1 s
+    task Left seat: time 1 s
+    task Belt: time 1 s, after LEFT SEAT, after panel, after Panel
+    """).line.stations[1].tasks
+  expect tasks.map(task => task.after) == [[], [], [1, 0, 0]]
+}
+
+test "a task can't be after itself, one below it, one at another station or one that isn't there" {
+  name = each("Seat", "Belt", "Panel", "Sead", "")
+  text = "{top}\ntask Mat: time 1 s\ntask Seat: time 1 s, after {name}\ntask Belt: time 1 s"
+  _ = parse(text) catch mistake {
+    message = "there's no task named `{name}` above this one at its station"
+    expect mistake == Mistake { line_number: 7, message }
+    return
+  }
+
+  expect false
+}
+
 test "a mistake is reported with its line" {
   (entry, message) = each(
     ("stasion A: length 6 m", "expected options, station, task or relief, not `stasion`"),
@@ -54,7 +76,7 @@ test "a mistake is reported with its line" {
     ("station TOLDO: length 6 m, walk 1 m/s", "there's already a station named `TOLDO`"),
     ("station A: length 6 m, walk 0.1 m/s", "`walk` has to be faster than the line moves"),
     ("task A: time 5 s, with sunrof", "`sunrof` isn't in the `options:` above"),
-    ("task A: time 5 s, whit tow", "`whit` isn't one of: time, with, without"),
+    ("task A: time 5 s, whit tow", "`whit` isn't one of: time, with, without, after"),
     ("task A: time 5 s, with tow, without tow", "no car is both with and without `tow`"),
     ("options: tow bar", "an option is one word, so put a comma or a hyphen in `tow bar`"),
     ("relief A: walk 1 m/s, at Doors", "there's no station named `Doors`"),
