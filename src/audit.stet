@@ -81,7 +81,8 @@ fn does_each_job_once(shift: Shift, log: [Work]) -> Bool {
     done[work.station].push(work.job)
   }
 
-  done == shift.line.stations.map(station => jobs(shift.cars, station.tasks))
+  done.map(begun => begun.sorted_by(job => (job.slot, job.task)))
+    == shift.line.stations.map(station => jobs(shift.cars, station.tasks))
 }
 
 fn is_her_station(shift: Shift, work: Work) -> Bool {

@@ -1,10 +1,16 @@
 import random
-import ./fixtures { cars_csv, random_shift, read_shift, roof, shift_of }
+import ./fixtures { cars_csv, ordered_shifts, random_shift, read_shift, roof, shift_of }
 import ./simulation { Simulator }
 
 test "a simulated run keeps the rules" (seed: Int) {
   shift = random_shift(seed)
   expect find_violation(shift, Simulator(shift, seed).run(1, keeps_log: true)) is none
+}
+
+test "so does one whose tasks wait for others" (seed: Int) {
+  for shift in ordered_shifts(seed) {
+    expect find_violation(shift, Simulator(shift, seed).run(1, keeps_log: true)) is none
+  }
 }
 
 // Audits a run after tampering with it. Its sixth and last job is Ana's, if she has a post.

@@ -129,3 +129,18 @@ pub fn tight_shift(seed: Int) -> Shift {
 
   read_shift(line, cars_csv("PSPPSPSP"))
 }
+
+// One of each kind of crowded shift, with many of its tasks after others.
+pub fn ordered_shifts(seed: Int) -> List<Shift> {
+  var rng = random.stream(seed, 1)
+  var shifts: List<Shift> = [random_shift(seed), uneven_shift(seed), tight_shift(seed)]
+  for edit shift in shifts {
+    for edit station in shift.line.stations {
+      for index, edit task in station.tasks {
+        for _ in 0..min(index, rng.below(3)) { task.after.push(rng.below(index)) }
+      }
+    }
+  }
+
+  shifts
+}

@@ -34,6 +34,16 @@ pub fn Station.depends_on(self, option: Str) -> Bool {
   @tasks.any(task => task.needs.has(option) or task.excludes.has(option))
 }
 
+// Says of each task whether it's after this one, directly or through others.
+pub fn Station.tasks_after(self, earlier: Size) -> List<Bool> {
+  var found = List<Bool>()
+  for task in @tasks {
+    found.push(task.after.any(named => named == earlier or found[named]))
+  }
+
+  found
+}
+
 pub data Relief { name: Text, pace: Pace }
 
 // A relief worker stands halfway along the station `at`, and answers calls from `first` to `last`.

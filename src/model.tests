@@ -1,13 +1,22 @@
 // A slow model of a run, which moves every car and person a millisecond at a time. It shares only
 // the shift and the drawn task times with the simulation.
-import ./fixtures { random_shift, roof, shift_of, tight_shift, uneven_shift }
+import ./fixtures { ordered_shifts, random_shift, roof, shift_of, tight_shift, uneven_shift }
 import ./history { History }
 import ./luck { Luck }
 import ./shift { Job, Shift }
 import ./simulation { Call, Run, Simulator, Stop, Work }
 
-// `car` is the car that she's working on or heading for.
-data Hand { place: Int, home: Int, pace: Int, car: Call? = none, work_left: Int = 0 }
+// `car` is the car that she's working on, waiting beside or heading for. A worker doesn't go back
+// to a car before `first_slot`.
+data Hand {
+  place: Int,
+  home: Int,
+  pace: Int,
+  car: Call? = none,
+  work_left: Int = 0,
+  is_waiting: Bool = false,
+  first_slot: Int = 0,
+}
 
 data Model {
   shift: Shift,
@@ -51,7 +60,18 @@ fn new_model(shift: Shift, seed: Int) -> Model {
 }
 
 fn Model.has_waiting_task(self, car: Call) -> Bool {
-  @waiting[car.station].first()?.slot == car.slot
+  @waiting[car.station].any(job => job.slot == car.slot)
+}
+
+fn Model.is_ready(self, station: Size, job: Job) -> Bool {
+  @shift.line.stations[station].tasks[job.task].after.all(task => {
+    named = Job { slot: job.slot, task }
+    if @waiting[station].has(named) { return false }
+    match @run.log.first_where(work => work.station == station and work.job == named) {
+      some(work) => work.ended <= @now
+      none => @is_ready(station, named)  // The car doesn't get it.
+    }
+  })
 }
 
 fn Model.is_at_car(self, place: Int, car: Call, car_place: Int) -> Bool {
@@ -64,15 +84,29 @@ fn Model.step_toward(self, place: Int, pace: Int, car: Call, car_place: Int) -> 
 
 fn Model.choose_work(edit self, person: Size) {
   if person < @waiting.size {
-    @hands[person].car =
-      @waiting[person].first().map(job => Call { station: person, slot: job.slot })
+    next = @waiting[person].first_where(job => job.slot >= @hands[person].first_slot)
+    @hands[person].car = next.map(job => Call { station: person, slot: job.slot })
   } else if @hands[person].car is some(called) and not @has_waiting_task(called) {
     @hands[person].car = none
   }
 
+  @hands[person].is_waiting = false
   car = @hands[person].car else return
   place = @hands[person].place
   if not @is_at_car(place, car, @car_places[car.slot]) { return }
+
+  ready = @waiting[car.station].find_where(
+    job => job.slot == car.slot and @is_ready(car.station, job)
+  ) else {
+    if person == car.station {
+      @hands[person].first_slot = car.slot + 1
+      @choose_work(person)
+    } else {
+      @hands[person].is_waiting = true
+    }
+
+    return
+  }
 
   station = @shift.line.stations[car.station]
   on_this_car = @waiting[car.station].filter(job => job.slot == car.slot)
@@ -81,11 +115,24 @@ fn Model.choose_work(edit self, person: Size) {
     @run.calls.push_unique(car)
   }
 
-  job = @waiting[car.station].remove(0)
+  job = @waiting[car.station].remove(ready)
   ms = Luck(@seed, 1, @shift.cars[car.slot].id)
     .task_ms(car.station, job.task, station.tasks[job.task].standard_ms, @shift.line.variation)
   @hands[person].work_left = ms
   @run.log.push(Work { person, station: car.station, job, began: @now, ended: @now + ms })
+}
+
+// Anyone who was already waiting beside a worker's car picks before she does.
+fn Model.take_turn(edit self, person: Size) {
+  if person < @waiting.size {
+    for other in @waiting.size..@hands.size {
+      if @hands[other].is_waiting and @hands[other].car == @hands[person].car {
+        @choose_work(other)
+      }
+    }
+  }
+
+  @choose_work(person)
 }
 
 fn Model.call_at_margin(edit self, person: Size) {
@@ -138,7 +185,7 @@ fn Model.tick(edit self) {
   // This repeats, since a relief worker who is sent for may be standing right beside the car.
   loop {
     for person in 0..@hands.size {
-      if @hands[person].work_left == 0 { @choose_work(person) } else { @call_at_margin(person) }
+      if @hands[person].work_left == 0 { @take_turn(person) } else { @call_at_margin(person) }
     }
 
     before = @hands
@@ -190,6 +237,12 @@ test "so do those of shifts on which a task that runs long decides who calls" (s
   expect Simulator(shift, seed).run(1, keeps_log: true) == modeled_run(shift, seed)
 }
 
+test "so do those of shifts whose tasks wait for others" (seed: Int) {
+  for shift in ordered_shifts(seed) {
+    expect Simulator(shift, seed).run(1, keeps_log: true) == modeled_run(shift, seed)
+  }
+}
+
 test "so do those in which a task outlasts a stop, and then ends just at the margin" (seed: Int) {
   // With no relief workers, the margin can be moved without changing when a task ends.
   var shift = tight_shift(seed)
@@ -215,6 +268,27 @@ test "random shifts often have stops and relief work" {
   }
 
   expect with_stops > 30 and with_relief > 20
+}
+
+test "on ordered shifts, tasks are often passed over, and cars left to a relief worker" {
+  var passed_over = 0, left = 0
+  for seed in 0..100 {
+    for shift in ordered_shifts(seed) {
+      log = Simulator(shift, seed).run(1, keeps_log: true).log
+      pairs = log.flat_map(first => {
+        log
+          .filter(next => next.station == first.station and next.began > first.began)
+          .map(next => (first.job, next.job))
+      })
+
+      passed_over += Int(
+        pairs.any(((first, next)) => next.slot == first.slot and next.task < first.task)
+      )
+      left += Int(pairs.any(((first, next)) => next.slot < first.slot))
+    }
+  }
+
+  expect passed_over > 30 and left > 10
 }
 
 test "a relief worker who is already beside the car begins at once" {

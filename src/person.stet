@@ -10,9 +10,10 @@ pub const never_ms = Int.max_value()
 pub data Visit { station: Size, slot: Size, start: Int, deadline: Int }
 
 pub type Activity =
-  | idle            // at her home, or on the way back to it
-  | meeting(Visit)  // walking to a car, or waiting for it at the start of the station
-  | working(Visit)  // moving along with a car
+  | idle                        // at her home, or on the way back to it
+  | meeting(Visit)              // walking to a car, or waiting for it at the start of the station
+  | waiting(Visit)              // moving along with a car, until one of its tasks is ready
+  | working(Visit, task: Size)  // moving along with a car
 
 // Her place is only brought up to date when her activity changes, or the line stops or starts.
 pub type Person {
@@ -29,7 +30,16 @@ pub fn Person.new(pace: Pace, home: Int) -> Person { Person { pace, home, last_p
 pub fn Person.visit(self) -> Visit? {
   match @activity {
     :idle => none
-    :meeting(visit) | :working(visit) => visit
+    :meeting(visit) | :waiting(visit) | :working(visit, _) => visit
+  }
+}
+
+// The task that she's doing on this car. One that ends at this very moment is over.
+pub fn Person.task_in_hand(self, visit: Visit, conveyor: Conveyor) -> Size? {
+  if @activity is :working(car, task) and car == visit and @due > conveyor.now {
+    task
+  } else {
+    none
   }
 }
 
@@ -37,7 +47,7 @@ fn Person.place(self, conveyor: Conveyor) -> Int {
   goal = match @activity {
     :idle => @home
     :meeting(visit) => max(visit.start, conveyor.place_of(visit.slot))
-    :working(visit) => return conveyor.place_of(visit.slot)
+    :waiting(visit) | :working(visit, _) => return conveyor.place_of(visit.slot)
   }
 
   motion.walk(@last_place, goal, @pace, conveyor.now - @last_seen)
@@ -64,10 +74,17 @@ pub fn Person.go_to(edit self, visit: Visit, conveyor: Conveyor) {
 
 pub fn Person.go_home(edit self, conveyor: Conveyor) { @begin(:idle, never_ms, conveyor) }
 
-// She can only work on a car that she has walked to.
-pub fn Person.work(edit self, ms: Int, conveyor: Conveyor) {
-  require @activity is :meeting(_) and @due == conveyor.now
+// She can only wait beside a car, or work on it, once she has walked to it and her hands are free.
+fn Person.car_beside(self, conveyor: Conveyor) -> Visit {
+  require @activity is :waiting(_) or @due == conveyor.now
 
-  visit = @visit() else panic("she's meeting a car")
-  @begin(:working(visit), conveyor.now + ms, conveyor)
+  @visit() else panic("she's at a car")
+}
+
+pub fn Person.wait(edit self, conveyor: Conveyor) {
+  @begin(:waiting(@car_beside(conveyor)), never_ms, conveyor)
+}
+
+pub fn Person.work(edit self, task: Size, ms: Int, conveyor: Conveyor) {
+  @begin(:working(@car_beside(conveyor), task), conveyor.now + ms, conveyor)
 }

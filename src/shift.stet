@@ -24,7 +24,7 @@ pub fn requires(car: Car, task: Task) -> Bool {
     and not task.excludes.any(option => car.options.has(option))
 }
 
-// Returns a station's jobs in the order that they're begun: by car, and then as listed.
+// Returns a station's jobs by car, and then as listed.
 pub fn jobs(cars: [Car], tasks: [Task]) -> List<Job> {
   // Each car is down for each task that it requires exactly once, and for nothing else.
   claim every job: Job {

@@ -56,7 +56,7 @@ pub fn Simulator.run(self, number: Int, keeps_log: Bool = false) -> Run {
     jobs_begun: List.filled(line.stations.size, 0),
   }
 
-  for station in 0..line.stations.size { floor.move_on(station) }
+  for station in 0..line.stations.size { floor.send(station, floor.next_visit(station, 0)) }
   while floor.pass_to_next_event() { floor.act() }
   take floor.run
 }
@@ -96,7 +96,7 @@ data OpenCall { visit: Visit, helper: Size? = none }
 // The state of the shop floor during a run.
 type Floor {
   shift: read Shift,
-  jobs: [List<Job>],
+  jobs: List<List<Job>>,  // each station's, with those that have been begun first
   luck: List<Luck>,
   keeps_log: Bool,
   conveyor: Conveyor,
@@ -114,9 +114,13 @@ type Floor {
 
 fn Floor.waiting_jobs(self, station: Size) -> [Job] { @jobs[station][@jobs_begun[station]..] }
 
-// The first car that still has a task for someone to begin at this station.
-fn Floor.next_visit(self, station: Size) -> Visit? {
-  slot = (try @waiting_jobs(station).first()).slot
+fn Floor.has_waiting_job(self, visit: Visit) -> Bool {
+  @waiting_jobs(visit.station).first_where(job => job.slot >= visit.slot)?.slot == visit.slot
+}
+
+// The first car from this slot on that still has a task for someone to begin at this station.
+fn Floor.next_visit(self, station: Size, from: Size) -> Visit? {
+  slot = (try @waiting_jobs(station).first_where(job => job.slot >= from)).slot
   bounds = @shift.line.stations[station]
   Visit { station, slot, start: bounds.start, deadline: @conveyor.moved_ms_at(slot, bounds.end) }
 }
@@ -131,26 +135,23 @@ fn Floor.act(edit self) {
       @open_call(@people[margin.person].visit() else panic("she's in the middle of a task"))
     } else if not is_due {
       break
-    } else if @people[due.person].activity is :working(_) {
-      @move_on(due.person)
     } else {
-      @begin_job(due.person)
+      @take_turn(due.person)
     }
   }
 
   @answer_calls()
 }
 
-// Sends someone who has nothing in hand to her next job. A relief worker stays only with the car
-// that she was called to.
-fn Floor.move_on(edit self, person: Size) {
-  next = if person < @shift.line.stations.size {
-    @next_visit(person)
-  } else {
-    @open_calls.first_where(call => call.helper == person)?.visit
+// Someone has met her car, or ended a task on it. A relief worker who was already waiting there
+// picks before the worker does.
+fn Floor.take_turn(edit self, person: Size) {
+  visit = @people[person].visit() else panic("an idle person is never due")
+  if @call_for(visit)?.helper is some(helper) and @people[helper].activity is :waiting(_) {
+    @pick_job(helper, visit)
   }
 
-  @send(person, next)
+  @pick_job(person, visit)
 }
 
 // Sends someone to a car, or else home.
@@ -164,31 +165,71 @@ fn Floor.send(edit self, person: Size, to: Visit?) {
   @deadlines.set(person, to?.deadline else never_ms)
 }
 
-// Gives someone who has reached her car the first job that's waiting there.
-fn Floor.begin_job(edit self, person: Size) {
-  visit = @people[person].visit() else panic("an idle person is never due")
+// Gives someone who is beside her car the first job that's ready there. If there's none, a worker
+// goes on to her next car for good. A relief worker stays while the car has a task for her.
+fn Floor.pick_job(edit self, person: Size, visit: Visit) {
+  if @find_ready_job(person, visit) is some(index) {
+    @begin_job(person, visit, index)
+  } else if person == visit.station {
+    @send(person, @next_visit(visit.station, visit.slot + 1))
+  } else if @has_waiting_job(visit) {
+    @people[person].wait(@conveyor)
+    @dues.set(person, never_ms)
+  } else {
+    @send(person, none)
+  }
+}
+
+// Returns a position among the station's waiting jobs. It's enough to find the first that isn't
+// after the task in the other person's hands: if that one were after a task that nobody has begun,
+// the task would be listed above it, and so have been found first.
+fn Floor.find_ready_job(self, person: Size, visit: Visit) -> Size? {
+  station = @shift.line.stations[visit.station]
+  waiting = @waiting_jobs(visit.station)
+  first = try waiting.find_where(job => job.slot >= visit.slot)
+  if waiting[first].slot != visit.slot { return none }
+  if station.tasks[waiting[first].task].after.is_empty() { return first }
+
+  helper = @call_for(visit)?.helper else return first
+  other = if person == helper { visit.station } else { helper }
+  is_held_up = station.tasks_after(@people[other].task_in_hand(visit, @conveyor) else return first)
+  for index in first..waiting.size {
+    if waiting[index].slot != visit.slot { break }
+    if not is_held_up[waiting[index].task] { return index }
+  }
+
+  none
+}
+
+fn Floor.begin_job(edit self, person: Size, visit: Visit, index: Size) {
   is_behind = person == visit.station and @is_behind(visit)
   station = visit.station
-  job = @waiting_jobs(station)[0]
+  job = @waiting_jobs(station)[index]
+
+  // The jobs that it passes over keep their order.
+  begun = @jobs_begun[station]
+  for at in reverse begun..begun + index { @jobs[station].swap(at, at + 1) }
   @jobs_begun[station] += 1
 
   standard_ms = @shift.line.stations[station].tasks[job.task].standard_ms
   ms = @luck[job.slot].task_ms(station, job.task, standard_ms, @shift.line.variation)
-  @people[person].work(ms, @conveyor)
+  @people[person].work(job.task, ms, @conveyor)
   @dues.set(person, @people[person].due)
   if @keeps_log {
     @run.log.push(Work { person, station, job, began: @conveyor.now, ended: @conveyor.now + ms })
   }
 
-  if @waiting_jobs(station).first()?.slot != job.slot {
-    @margins.set(station, never_ms)
+  if not @has_waiting_job(visit) {
+    // Its worker may have left this car, and be watching for the margin on another.
+    if person == station { @margins.set(station, never_ms) }
     @close_call(visit)
   } else if is_behind {
     @open_call(visit)
   } else if person == station {
     // Most tasks end short of the margin even if the line keeps moving, and needn't be watched.
+    // Nor need a car that she has called for.
     at = visit.deadline - @shift.line.margin / conveyor_pace
-    if @conveyor.moved_ms + ms > at { @margins.set(station, at) }
+    if @conveyor.moved_ms + ms > at and @call_for(visit) is none { @margins.set(station, at) }
   }
 }
 
@@ -198,16 +239,21 @@ fn Floor.is_behind(self, visit: Visit) -> Bool {
   station = @shift.line.stations[visit.station]
   var finish = @conveyor.place_of(visit.slot)
   for job in @waiting_jobs(visit.station) {
-    if job.slot != visit.slot { break }
+    if job.slot < visit.slot { continue }
+    if job.slot > visit.slot { break }
     finish += station.tasks[job.task].standard_ms * conveyor_pace
   }
 
   finish > station.end - @shift.line.margin
 }
 
+fn Floor.call_for(self, visit: Visit) -> OpenCall? {
+  @open_calls.first_where(call => call.visit == visit)
+}
+
 fn Floor.open_call(edit self, visit: Visit) {
   @margins.set(visit.station, never_ms)
-  if @open_calls.any(call => call.visit == visit) { return }
+  if @call_for(visit) is not none { return }
   @open_calls.push(OpenCall { visit })
   @run.calls.push(Call { station: visit.station, slot: visit.slot })
 }

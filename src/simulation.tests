@@ -1,4 +1,4 @@
-import ./fixtures { random_shift, roof, shift_of, tight_shift, uneven_shift }
+import ./fixtures { ordered_shifts, random_shift, roof, shift_of, tight_shift, uneven_shift }
 import ./history { History }
 
 fn run_of(entries: Str, sequence: Str) -> Run {
@@ -149,7 +149,7 @@ test "of two kinds of call at the same moment, the one upstream is older" {
 test "nobody is at or past her margin with a task not begun, unless she calls, and just once" (
   seed: Int,
 ) {
-  for shift in [tight_shift(seed), random_shift(seed), uneven_shift(seed)] {
+  for shift in ordered_shifts(seed) + [tight_shift(seed), random_shift(seed), uneven_shift(seed)] {
     run = Simulator(shift, seed).run(1, keeps_log: true)
     history = History(shift.line.cycle_ms, run.stops)
     for work in run.log {
@@ -164,6 +164,46 @@ test "nobody is at or past her margin with a task not begun, unless she calls, a
       }
     }
   }
+}
+
+// Who began each task, and when, in tenths of a second. Ana reaches the first car after 2 s.
+fn turns(tasks: Str, sequence: Str = "P") -> List<(Text, Text, Int)> {
+  relief = "relief Ana: walk 1.4 m/s, at A\nrelief Luz: walk 0.9 m/s, at A"
+  shift = shift_of("station A: length 6 m, walk 1.1 m/s\n{tasks}\n{relief}", sequence)
+  Simulator(shift, 1).run(1, keeps_log: true).log.map(work => {
+    name = copy shift.line.stations[0].tasks[work.job.task].name
+    (name, copy ["worker", "Ana", "Luz"][work.person], work.began / 100)
+  })
+}
+
+test "a relief worker who was waiting picks before the worker, and one who just arrives after her" {
+  tasks = "task Y: time 60 s, after X\ntask Z: time 9 s, after X"
+  expect turns("task X: time 2.1 s\n{tasks}")[1..] == [("Y", "Ana", 21), ("Z", "worker", 21)]
+  expect turns("task X: time 2 s\n{tasks}")[1..] == [("Y", "worker", 20), ("Z", "Ana", 20)]
+}
+
+test "if both end a task at once, what's after them is ready, and the worker picks first" {
+  tasks = "task X: time 40 s\ntask Y: time 38 s\ntask Z: time 9 s, after X, after Y"
+  expect turns(tasks)[2] == ("Z", "worker", 400)
+  expect turns(tasks.replace("38 s", "38.001 s"))[2] == ("Z", "Ana", 400)
+}
+
+test "a worker doesn't come back to a car that she left, and can get help with her next" {
+  tasks = """
+    task X: time 10 s
+    task Y: time 53 s
+    task Z: time 20 s, after Y
+    task Last: time 5 s, after Y
+    """
+  expect turns(tasks)
+    == [("X", "worker", 0), ("Y", "Ana", 20), ("Z", "Ana", 550), ("Last", "Ana", 750)]
+
+  // This station holds two cars, so Ana is still on the first when Luz is called to the second.
+  longer = "station A: length 12 m, walk 1.1 m/s\n{tasks.replace("53 s", "100 s")}"
+  run = run_of("{longer}\nrelief Ana: walk 1.4 m/s, at A\nrelief Luz: walk 0.9 m/s, at A", "PP")
+  expect run.log.map(work => (work.person, work.job.slot))
+    == [(0, 0), (1, 0), (0, 1), (2, 1), (1, 0), (1, 0), (2, 1), (2, 1)]
+  expect run.stops.map(stop => (stop.slot, stop.ms)) == [(0, 9000), (1, 2000)]
 }
 
 // How long each job took, by its car's id, its station and its task.
