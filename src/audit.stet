@@ -10,6 +10,7 @@ import ./simulation { Run, Stop, Work }
 pub type Violation =
   | stops_out_of_order
   | task_missed_or_repeated
+  | task_begun_too_soon
   | not_her_station
   | worked_too_fast
   | worked_outside_station
@@ -20,6 +21,7 @@ pub fn find_violation(shift: Shift, run: Run) -> Violation? {
 
   if not are_in_order(run.stops) { return :stops_out_of_order }
   if not does_each_job_once(shift, run.log) { return :task_missed_or_repeated }
+  if not keeps_the_order(shift, run.log) { return :task_begun_too_soon }
 
   history = History(shift.line.cycle_ms, run.stops)
   var sightings = first_sightings(shift)
@@ -83,6 +85,39 @@ fn does_each_job_once(shift: Shift, log: [Work]) -> Bool {
 
   done.map(begun => begun.sorted_by(job => (job.slot, job.task)))
     == shift.line.stations.map(station => jobs(shift.cars, station.tasks))
+}
+
+fn keeps_the_order(shift: Shift, log: [Work]) -> Bool {
+  claim if result { rules.tasks_keep_their_order(shift, log) }
+
+  stations = shift.line.stations
+  has_order = stations.map(station => station.tasks.any(task => not task.after.is_empty()))
+  ordered = log.filter(work => has_order[work.station])
+  by_car = ordered.group_by(work => (work.station, work.job.slot))
+  prove every later in log {
+    every earlier in log {
+      if rules.has_to_follow(shift, later, earlier) {
+        by_car.get((later.station, later.job.slot)) is some(on_car)
+          and on_car.has(later)
+          and on_car.has(earlier)
+      }
+    }
+  }
+
+  by_car.all((_, on_car) => car_keeps_the_order(shift, on_car))
+}
+
+fn car_keeps_the_order(shift: Shift, on_car: [Work]) -> Bool {
+  claim if result { rules.tasks_keep_their_order(shift, on_car) }
+
+  for earlier in on_car {
+    is_after = shift.line.stations[earlier.station].tasks_after(earlier.job.task)
+    if on_car.any(later => is_after[later.job.task] and later.began < earlier.ended) {
+      return false
+    }
+  }
+
+  true
 }
 
 fn is_her_station(shift: Shift, work: Work) -> Bool {

@@ -48,6 +48,22 @@ test "arriving a millisecond too soon, or doing two jobs at once, is caught" {
   expect audit_after("", (edit run) => run.log[2].move_by(-1)) == :no_time_to_walk
 }
 
+test "a task that's begun a millisecond before one that it's after has ended is caught" {
+  // A plain car doesn't get Y, so there Z waits for X.
+  entries = """
+    station A: length 6 m, walk 1 m/s
+      task X: time 40 s
+      task Y: time 20 s, with sunroof, after X
+      task Z: time 30 s, after Y
+    relief Ana: walk 1.4 m/s, at A
+    """
+  shift = shift_of(entries, each("S", "P"))
+  var run = Simulator(shift, 1).run(1, keeps_log: true)
+  expect find_violation(shift, run) is none
+  run.log[run.log.size - 1].move_by(-1)
+  expect find_violation(shift, run) == :task_begun_too_soon
+}
+
 test "a relief worker has to walk from her post, at her own speed" {
   entries = "station A: length 100 m, walk 9 m/s\ntask T: time 1 s\nrelief Ana: walk 0.9 m/s, at A"
   shift = shift_of(entries, "P")

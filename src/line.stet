@@ -4,6 +4,8 @@
 // A distance is the number of microseconds that the conveyor takes to cover it, which makes the
 // conveyor's speed the same on every line. A place is a distance from the start of the line.
 
+import ./rules
+
 // The distance that the conveyor covers in a millisecond.
 pub const conveyor_pace = 1000
 
@@ -36,6 +38,9 @@ pub fn Station.depends_on(self, option: Str) -> Bool {
 
 // Says of each task whether it's after this one, directly or through others.
 pub fn Station.tasks_after(self, earlier: Size) -> List<Bool> {
+  claim result.size == @tasks.size
+  claim every later, is_after in result { is_after == rules.is_after(@tasks, later, earlier) }
+
   var found = List<Bool>()
   for task in @tasks {
     found.push(task.after.any(named => named == earlier or found[named]))

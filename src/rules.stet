@@ -1,11 +1,13 @@
 // The rules of the shop floor, as they apply to a finished run. Only claims use these. They're kept
 // apart from the code that they judge, so that one slip can't change both.
+import ./line { Task }
 import ./shift { Job, Shift }
 import ./simulation { Run, Stop, Work }
 
 pub spec fn are_kept(shift: Shift, run: Run) -> Bool {
   stops_are_in_order(run.stops)
     and each_task_is_done_once(shift, run.log)
+    and tasks_keep_their_order(shift, run.log)
     and everyone_has_time_to_walk(shift, run.stops, run.log)
     and every work in run.log { is_done_properly(shift, run.stops, work) }
 }
@@ -27,6 +29,32 @@ pub spec fn is_required(shift: Shift, station: Int, job: Job) -> Bool {
   task = tasks.get(job.task) else return false
   (every option in task.needs { car.options.has(option) })
     and every option in car.options { not task.excludes.has(option) }
+}
+
+// No task is begun on a car until all the work there on tasks that it's after has ended.
+pub spec fn tasks_keep_their_order(shift: Shift, log: [Work]) -> Bool {
+  every later in log {
+    every earlier in log {
+      if has_to_follow(shift, later, earlier) { earlier.ended <= later.began }
+    }
+  }
+}
+
+pub spec fn has_to_follow(shift: Shift, later: Work, earlier: Work) -> Bool {
+  station = shift.line.stations.get(later.station) else return false
+  later.station == earlier.station
+    and later.job.slot == earlier.job.slot
+    and is_after(station.tasks, later.job.task, earlier.job.task)
+}
+
+// Directly or through others, whichever of them a car gets.
+pub spec fn is_after(tasks: [Task], later: Int, earlier: Int) -> Bool {
+  decreases max(later, 0)
+
+  task = tasks.get(later) else return false
+  any named in task.after {
+    named == earlier or (named < later and is_after(tasks, named, earlier))
+  }
 }
 
 // Everyone walks to her work from where she began the shift. Of any two jobs that she does, she
