@@ -12,6 +12,7 @@ pub type Violation =
   | task_missed_or_repeated
   | task_begun_too_soon
   | not_her_station
+  | not_trained
   | worked_too_fast
   | worked_outside_station
   | no_time_to_walk
@@ -31,6 +32,7 @@ pub fn find_violation(shift: Shift, run: Run) -> Violation? {
     invariant are_possible(shift, run.stops, run.log[..done], sightings)
 
     if not is_her_station(shift, work) { return :not_her_station }
+    if not is_trained(shift, work) { return :not_trained }
     if is_too_fast(shift, work) { return :worked_too_fast }
 
     station = shift.line.stations[work.station]
@@ -126,6 +128,13 @@ fn is_her_station(shift: Shift, work: Work) -> Bool {
   relief = work.person - shift.line.stations.size
   if relief < 0 { return work.person == work.station }
   shift.posts[relief] is some(post) and post.covers(work.station)
+}
+
+fn is_trained(shift: Shift, work: Work) -> Bool {
+  claim result == rules.knows_the_station(shift, work)
+
+  relief = work.person - shift.line.stations.size
+  relief < 0 or shift.line.relief[relief].knows(work.station)
 }
 
 fn is_too_fast(shift: Shift, work: Work) -> Bool {

@@ -1,5 +1,7 @@
 import random
-import ./fixtures { cars_csv, ordered_shifts, random_shift, read_shift, roof, shift_of }
+import ./fixtures {
+  cars_csv, ordered_shifts, random_shift, read_shift, roof, shift_of, with_training,
+}
 import ./simulation { Simulator }
 
 test "a simulated run keeps the rules" (seed: Int) {
@@ -9,6 +11,13 @@ test "a simulated run keeps the rules" (seed: Int) {
 
 test "so does one whose tasks wait for others" (seed: Int) {
   for shift in ordered_shifts(seed) {
+    expect find_violation(shift, Simulator(shift, seed).run(1, keeps_log: true)) is none
+  }
+}
+
+test "so does one whose relief workers only know some stations" (seed: Int) {
+  for ordered in ordered_shifts(seed) {
+    shift = with_training(ordered, seed)
     expect find_violation(shift, Simulator(shift, seed).run(1, keeps_log: true)) is none
   }
 }
@@ -92,16 +101,20 @@ fn audit_if_done_by(person: Size, post: Str) -> Violation? {
   find_violation(shift, run)
 }
 
-// A worker keeps to her own station, and a relief worker to those that her post covers.
+// A worker keeps to her own station, and a relief worker to those that her post covers and she
+// knows.
 test audit_if_done_by {
-  0, "at B"         => :not_her_station
-  1, ""             => none
-  2, "at B"         => :not_her_station
-  3, ""             => :not_her_station
-  3, "at A"         => :not_her_station
-  3, "at C"         => :not_her_station
-  3, "at A, to B"   => none
-  3, "at C, from B" => none
+  0, "at B"                   => :not_her_station
+  1, ""                       => none
+  2, "at B"                   => :not_her_station
+  3, ""                       => :not_her_station
+  3, "at A"                   => :not_her_station
+  3, "at C"                   => :not_her_station
+  3, "at A, to B"             => none
+  3, "at C, from B"           => none
+  3, "at A, to B, knows A"    => :not_trained
+  3, "at A, to B, knows B"    => none
+  3, "at A, knows A, knows B" => :not_her_station
 }
 
 test "the rules hold at both ends of every range" {

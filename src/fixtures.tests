@@ -144,3 +144,17 @@ pub fn ordered_shifts(seed: Int) -> List<Shift> {
 
   shifts
 }
+
+// Most of the relief workers only know a few stations, of which a post covers at least one.
+pub fn with_training(take shift: Shift, seed: Int) -> Shift {
+  var rng = random.stream(seed, 2)
+  last = shift.line.stations.size - 1
+  for index, edit relief in shift.line.relief {
+    if rng.chance(0.2) { continue }
+    post = shift.posts[index]
+    relief.trained_for.push(rng.between(post?.first else 0, post?.last else last))
+    for _ in 0..rng.below(3) { relief.trained_for.push(rng.between(0, last)) }
+  }
+
+  shift
+}

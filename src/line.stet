@@ -49,7 +49,16 @@ pub fn Station.tasks_after(self, earlier: Size) -> List<Bool> {
   found
 }
 
-pub data Relief { name: Text, pace: Pace }
+pub data Relief { name: Text, pace: Pace, trained_for: List<Size> = [] }
+
+// Someone whose training isn't listed knows every station.
+pub fn Relief.knows(self, station: Size) -> Bool {
+  @trained_for.is_empty() or @trained_for.has(station)
+}
+
+pub fn Relief.knows_any_of(self, post: Post) -> Bool {
+  @trained_for.is_empty() or @trained_for.any(station => post.covers(station))
+}
 
 // A relief worker stands halfway along the station `at`, and answers calls from `first` to `last`.
 pub data Post { at: Size, first: Size, last: Size } where first <= at <= last

@@ -99,13 +99,16 @@ fn read_station(entry: Entry, earlier: [Station], conveyor: Conveyor) -> Station
   }
 }
 
-fn find_station(entry: Entry, key: Str, stations: [Station]) -> Size? {
-  name = try entry.value(key)
+fn station_named(entry: Entry, name: Str, stations: [Station]) -> Size {
   stations.find_where(station => is_same_name(station.name, name))
     else fail entry.mistake("there's no station named `{name}`")
 }
 
-fn read_post(entry: Entry, stations: [Station]) -> Post? {
+fn find_station(entry: Entry, key: Str, stations: [Station]) -> Size? {
+  station_named(entry, try entry.value(key), stations)
+}
+
+fn read_post(entry: Entry, relief: Relief, stations: [Station]) -> Post? {
   from = find_station(entry, "from", stations)
   to = find_station(entry, "to", stations)
   at = find_station(entry, "at", stations) else {
@@ -119,7 +122,12 @@ fn read_post(entry: Entry, stations: [Station]) -> Post? {
     fail entry.mistake("`from`, `at` and `to` have to be in that order along the line")
   }
 
-  Post { at, first, last }
+  post = Post { at, first, last }
+  if not relief.knows_any_of(post) {
+    fail entry.mistake("this post covers no station that {relief.name} knows")
+  }
+
+  post
 }
 
 pub fn parse(text: Str) -> LineFile {
@@ -154,7 +162,7 @@ pub fn parse(text: Str) -> LineFile {
         station.tasks.push(read_task(entry, station.tasks, line.options))
       }
       "relief" => {
-        entry.allow_only(["walk", "at", "from", "to"])
+        entry.allow_only(["walk", "at", "from", "to", "knows"])
         name = read_name(entry, line.relief.map(relief => relief.name))
         line.relief.push(Relief { name, pace: read_pace(entry, conveyor) })
       }
@@ -166,8 +174,13 @@ pub fn parse(text: Str) -> LineFile {
     fail Mistake { line_number: none, message: "there are no stations" }
   }
 
-  // Posts are read last, so that relief workers may be listed above their stations.
-  posts =
-    entries.filter(entry => entry.kind == "relief").map(entry => read_post(entry, line.stations))
+  // Training and posts are read last, so that relief workers may be listed above their stations.
+  var posts = List<Post?>()
+  for index, entry in entries.filter(entry => entry.kind == "relief") {
+    line.relief[index].trained_for =
+      entry.values("knows").map(name => station_named(entry, name, line.stations))
+    posts.push(read_post(entry, line.relief[index], line.stations))
+  }
+
   LineFile { line, posts }
 }

@@ -68,6 +68,19 @@ test "a task can't be after itself, one below it, one at another station or one 
   expect false
 }
 
+test "a relief worker knows stations above or below her, and needn't know where she stands" {
+  file = parse("""
+    {top}
+    relief Ana: walk 1 m/s, knows TOLDO, knows last one, knows Toldo
+    relief Beto: walk 1 m/s, at Toldo, to Last one, knows Vestidura
+    relief Cruz: walk 1 m/s
+    station Last one: length 6 m, walk 1 m/s
+    """)
+  expect file.line.relief.map(relief => [0, 1, 2].filter(station => relief.knows(station)))
+    == [[0, 2], [1], [0, 1, 2]]
+  expect file.posts == [none, Post { at: 0, first: 0, last: 2 }, none]
+}
+
 test "a mistake is reported with its line" {
   (entry, message) = each(
     ("stasion A: length 6 m", "expected options, station, task or relief, not `stasion`"),
@@ -80,6 +93,10 @@ test "a mistake is reported with its line" {
     ("task A: time 5 s, with tow, without tow", "no car is both with and without `tow`"),
     ("options: tow bar", "an option is one word, so put a comma or a hyphen in `tow bar`"),
     ("relief A: walk 1 m/s, at Doors", "there's no station named `Doors`"),
+    ("relief A: walk 1 m/s, knows Doors", "there's no station named `Doors`"),
+    ("relief A: walk 1 m/s, knows", "there's no station named ``"),
+    ("relief A: walk 1 m/s, at Toldo, knows Vestidura", "this post covers no station that A knows"),
+    ("relief A: walk 1 m/s, at Vestidura, knows Toldo", "this post covers no station that A knows"),
     ("relief A: walk 1 m/s, to Toldo", "`at` is missing"),
     (
       "relief A: walk 1 m/s, at Vestidura, to Toldo",

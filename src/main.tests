@@ -597,3 +597,52 @@ test "a task can't be after one that's listed below it" with scenarios {
     ),
   )
 }
+
+test "a call goes to someone who knows the station, even if another is nearer" with scenarios {
+  entries = """
+    station Roof: length 6 m, walk 1 m/s
+      task Fit the headliner: time 40 s
+      task Fit the visors: time 30 s
+    station Glass: length 6 m, walk 1 m/s
+      task Set the windshield: time 40 s
+    station Seats: length 6 m, walk 1 m/s
+      task Bolt in the seats: time 40 s
+      task Fit the bench: time 35 s
+    relief Ana: walk 1.4 m/s, at Roof, to Seats, knows Glass, knows Seats
+    relief Luz: walk 1.4 m/s, at Glass, from Roof, to Seats, knows Roof
+    """
+  expected = """
+    1 car, one every 60.0 s. Figures are for one shift, averaged over 100 runs with seed 1.
+
+    The line didn't stop in any run.
+
+    Station  Work per car  Calls  Helped  Stops  Time lost
+    Roof           70.0 s    1.0     1.0    0.0      0.0 s
+    Glass          40.0 s    0.0     0.0    0.0      0.0 s
+    Seats          75.0 s    1.0     1.0    0.0      0.0 s
+
+    Relief  Post                           Tasks  Working
+    Ana     at Roof, to Seats                1.0   35.0 s
+    Luz     at Glass, from Roof, to Seats    1.0   30.0 s
+    """
+  expect_answer("forecast", entries, one_car, printed(expected))
+}
+
+test "a post has to cover a station that she knows" with scenarios {
+  entries = """
+    station Roof: length 6 m, walk 1 m/s
+      task Fit the headliner: time 40 s
+    station Glass: length 6 m, walk 1 m/s
+      task Set the windshield: time 40 s
+    station Seats: length 6 m, walk 1 m/s
+      task Bolt in the seats: time 40 s
+    relief Ana: walk 1.4 m/s, at Glass, from Roof, knows Roof
+    relief Luz: walk 1.4 m/s, at Roof, to Glass, knows Seats
+    """
+  expect_answer(
+    "plan",
+    entries,
+    one_car,
+    refused("line.txt:10: this post covers no station that Luz knows"),
+  )
+}

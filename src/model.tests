@@ -1,6 +1,8 @@
 // A slow model of a run, which moves every car and person a millisecond at a time. It shares only
 // the shift and the drawn task times with the simulation.
-import ./fixtures { ordered_shifts, random_shift, roof, shift_of, tight_shift, uneven_shift }
+import ./fixtures {
+  ordered_shifts, random_shift, roof, shift_of, tight_shift, uneven_shift, with_training,
+}
 import ./history { History }
 import ./luck { Luck }
 import ./shift { Job, Shift }
@@ -160,8 +162,10 @@ fn Model.send_relief(edit self, call: Call) {
   var free = List<(Int, Int)>()
   for index, post in @shift.posts {
     person = @waiting.size + index
+    known = @shift.line.relief[index].trained_for
     if post is some(zone)
         and zone.first <= call.station <= zone.last
+        and (known == [] or known.has(call.station))
         and @hands[person].car is none {
       free.push((@steps_to(@hands[person], call), person))
     }
@@ -241,6 +245,11 @@ test "so do those of shifts whose tasks wait for others" (seed: Int) {
   for shift in ordered_shifts(seed) {
     expect Simulator(shift, seed).run(1, keeps_log: true) == modeled_run(shift, seed)
   }
+}
+
+test "so do those whose relief workers only know some stations" (seed: Int) {
+  shift = with_training(ordered_shifts(seed)[each(0..3)], seed)
+  expect Simulator(shift, seed).run(1, keeps_log: true) == modeled_run(shift, seed)
 }
 
 test "so do those in which a task outlasts a stop, and then ends just at the margin" (seed: Int) {

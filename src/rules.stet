@@ -1,6 +1,6 @@
 // The rules of the shop floor, as they apply to a finished run. Only claims use these. They're kept
 // apart from the code that they judge, so that one slip can't change both.
-import ./line { Task }
+import ./line { Relief, Task }
 import ./shift { Job, Shift }
 import ./simulation { Run, Stop, Work }
 
@@ -102,6 +102,7 @@ pub spec fn starting_place(shift: Shift, person: Int) -> Int {
 
 pub spec fn is_done_properly(shift: Shift, stops: [Stop], work: Work) -> Bool {
   keeps_to_her_post(shift, work)
+    and knows_the_station(shift, work)
     and takes_long_enough(shift, work)
     and stays_inside_station(shift, stops, work)
 }
@@ -111,6 +112,17 @@ pub spec fn keeps_to_her_post(shift: Shift, work: Work) -> Bool {
   if work.person < shift.line.stations.size { return work.person == work.station }
   shift.posts.get(work.person - shift.line.stations.size) is some(some(post))
     and post.first <= work.station <= post.last
+}
+
+// A relief worker only works at a station that she knows.
+pub spec fn knows_the_station(shift: Shift, work: Work) -> Bool {
+  if work.person < shift.line.stations.size { return true }
+  shift.line.relief.get(work.person - shift.line.stations.size) is some(relief)
+    and knows(relief, work.station)
+}
+
+pub spec fn knows(relief: Relief, station: Int) -> Bool {
+  relief.trained_for.size == 0 or any known in relief.trained_for { known == station }
 }
 
 // Nobody works faster than the entered time and variation allow.

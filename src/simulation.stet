@@ -279,7 +279,10 @@ fn Floor.nearest_free_relief(self, visit: Visit) -> Size? {
   var nearest: Size? = none, soonest = never_ms
   for index, post in @shift.posts {
     person = @shift.line.stations.size + index
-    if post is some(zone) and zone.covers(visit.station) and @people[person].activity is :idle {
+    if post is some(zone)
+        and zone.covers(visit.station)
+        and @people[person].activity is :idle
+        and @shift.line.relief[index].knows(visit.station) {
       arrival = @people[person].arrival(visit, @conveyor)
       if arrival < soonest { (nearest, soonest) = (person, arrival) }
     }
