@@ -1,6 +1,7 @@
 // Chooses where the relief workers stand, and which stations each of them covers.
 import ./forecast { Forecast }
-import ./line { Line, Post }
+import ./line { Line, Post, Relief }
+import ./rules
 import ./shift { Shift }
 import ./trials
 
@@ -21,6 +22,9 @@ pub fn improve_posts(entered: Forecast) -> Forecast {
         <= Forecast(with_post(result.shift, relief, post), result.sampling).stopped_ms()
   }
 
+  // A new post covers a station that she knows, and she knows any `from` or `to` that it prints.
+  claim new_posts_suit(result.shift, entered.shift)
+
   if entered.shift.posts.is_empty() { return entered }
 
   needs = station_needs(entered.shift, entered.sampling.seed)
@@ -40,11 +44,27 @@ spec fn differs_only_in_posts(a: Forecast, b: Forecast) -> Bool {
     and a.sampling == b.sampling
 }
 
+spec fn new_posts_suit(moved: Shift, entered: Shift) -> Bool {
+  every relief, post in moved.posts {
+    entered.posts.get(relief) == some(post) or suits(entered.line, relief, post)
+  }
+}
+
+// If `from` and `to` are both left out, she only covers the station where she stands.
+spec fn suits(line: Line, index: Int, given: Post?) -> Bool {
+  relief = line.relief.get(index) else return false
+  post = given else return false
+  (post.first == post.at or rules.knows(relief, post.first))
+    and (post.last == post.at or rules.knows(relief, post.last))
+    and (post.first < post.last or rules.knows(relief, post.at))
+}
+
 // The search may move someone for less than a second, since that can lead to a larger gain, as when
 // two stations hold the line at once. This takes back the moves that didn't.
 fn without_small_moves(found: Forecast, entered: Forecast) -> Forecast {
   proved require differs_only_in_posts(found, entered)
-  claim differs_only_in_posts(result, entered)
+  proved require new_posts_suit(found.shift, entered.shift)
+  claim differs_only_in_posts(result, entered) and new_posts_suit(result.shift, entered.shift)
   claim identical(result, entered) or result.saves_enough_over(entered)
   claim every relief, post in entered.shift.posts {
     result.shift.posts[relief] == post
@@ -68,7 +88,7 @@ fn without_a_move(moved: Forecast, entered: [Post?]) -> Forecast? {
 }
 
 fn search(entered: Forecast, needs: [Need]) -> Forecast {
-  claim differs_only_in_posts(result, entered)
+  claim differs_only_in_posts(result, entered) and new_posts_suit(result.shift, entered.shift)
   claim identical(result, entered) or result.stopped_ms() < entered.stopped_ms()
 
   adjusted = move_in_turn(entered, needs)
@@ -82,7 +102,7 @@ fn search(entered: Forecast, needs: [Need]) -> Forecast {
 
 // Looks for a better post for each relief worker in turn, while the others stay where they are.
 fn move_in_turn(start: Forecast, needs: [Need], allows_small_moves: Bool = true) -> Forecast {
-  claim differs_only_in_posts(result, start)
+  claim differs_only_in_posts(result, start) and new_posts_suit(result.shift, start.shift)
 
   callers = needs.map(need => need.station)
   relief_count = start.shift.posts.size
@@ -116,9 +136,13 @@ fn with_post(shift: Shift, relief: Size, post: Post?) -> Shift {
 
 // Tries her at each station that calls, and then adjusts the best post for as long as that helps.
 fn find_post(shift: Shift, relief: Size, seed: Int, callers: [Size]) -> Post? {
-  var post = better_post(shift, relief, seed, starting_posts(callers)) else shift.posts[relief]
+  claim result == shift.posts[relief] or suits(shift.line, relief, result)
+
+  known = callers.filter(station => shift.line.relief[relief].knows(station))
+  var post =
+    better_post(shift, relief, seed, starting_posts(callers, known)) else shift.posts[relief]
   while post is some(current) {
-    nearby = adjustments(current, callers)
+    nearby = adjustments(current, known)
     post = better_post(with_post(shift, relief, current), relief, seed, nearby) else break
   }
 
@@ -126,9 +150,26 @@ fn find_post(shift: Shift, relief: Size, seed: Int, callers: [Size]) -> Post? {
 }
 
 fn better_post(shift: Shift, relief: Size, seed: Int, posts: [Post]) -> Post? {
+  claim result is none or suits(shift.line, relief, result)
+
+  var suitable = List<Post>()
+  for post in posts {
+    suitable.push_unique(trimmed(post, shift.line.relief[relief]) else continue)
+  }
+
   // Of posts that do equally well, the one that covers the fewest stations wins.
-  narrowest_first = posts.sorted_by(post => post.last - post.first)
+  narrowest_first = suitable.sorted_by(post => post.last - post.first)
   trials.improvements(shift, seed, narrowest_first, post => with_post(shift, relief, post)).first()
+}
+
+// Leaves off the stations at either end that she doesn't know, as far as the one where she stands.
+// It's none if she knows none of them.
+fn trimmed(post: Post, relief: Relief) -> Post? {
+  var first = post.first, last = post.last
+  while first < post.at and not relief.knows(first) { first += 1 }
+  while last > post.at and not relief.knows(last) { last -= 1 }
+  if first == last and not relief.knows(post.at) { return none }
+  Post { at: post.at, first, last }
 }
 
 data Need { station: Size, calls: Int }
@@ -148,22 +189,38 @@ fn station_needs(shift: Shift, seed: Int) -> List<Need> {
 }
 
 // Gives each relief worker a stretch of her own, with about an equal share of the calls, and posts
-// her at its busiest station.
+// her at the busiest station there that she knows. Those that she doesn't are left for the others.
 fn with_line_divided(shift: Shift, needs: [Need]) -> Shift {
-  var divided = shift, rest = needs
-  for relief in 0..shift.posts.size {
-    size = fair_share(rest, shift.posts.size - relief)
-    busiest = rest[..size].max_by(need => need.calls) else break
+  claim new_posts_suit(result, shift)
+
+  people = shift.line.relief
+  var divided = shift, rest = copy needs, free = List.filled_by(people.size, relief => Size(relief))
+  loop {
+    rest.retain(need => free.any(relief => people[relief].knows(need.station)))
+    stretch = rest[..fair_share(rest, free.size)]
+
+    // Of those who could take it, it goes to the one who's of least use further down the line.
+    relief = free
+        .filter(each => not known_to(people[each], stretch).is_empty())
+        .min_by(each => known_to(people[each], rest[stretch.size..]).sum(need => need.calls))
+      else break
+    hers = known_to(people[relief], stretch)
+    busiest = hers.max_by(need => need.calls) else panic("she knows one")
     divided.posts[relief] = Post {
       at: busiest.station,
-      first: rest[0].station,
-      last: rest[size - 1].station,
+      first: hers[0].station,
+      last: hers[hers.size - 1].station,
     }
 
-    rest = rest[size..]
+    rest.retain(need => not hers.has(need))
+    free.retain(other => other != relief)
   }
 
   divided
+}
+
+fn known_to(relief: Relief, needs: [Need]) -> List<Need> {
+  needs.filter(need => relief.knows(need.station))
 }
 
 // How many of these stations the first of several people takes. She leaves one for each of the
@@ -178,11 +235,14 @@ fn fair_share(needs: [Need], people: Int) -> Int {
   size
 }
 
-fn starting_posts(callers: [Size]) -> List<Post> {
+// She may stand at any of the callers, and covers one or all of those that she knows.
+fn starting_posts(callers: [Size], known: [Size]) -> List<Post> {
+  if known.is_empty() { return [] }
+
   var posts = List<Post>()
   for at in callers {
     posts.push(Post { at, first: at, last: at })
-    posts.push_unique(Post { at, first: callers[0], last: callers[callers.size - 1] })
+    posts.push(Post { at, first: min(at, known[0]), last: max(at, known[known.size - 1]) })
   }
 
   posts

@@ -1,4 +1,4 @@
-import ./fixtures { roof, shift_of }
+import ./fixtures { contested_shift, ordered_shifts, roof, shift_of, with_training }
 import ./forecast { Sampling }
 import ./wording
 
@@ -26,11 +26,19 @@ test "two stations that are far apart get one each" {
   expect posts == ["at Roof", "at Glass"]
 }
 
-test "two are posted together if neither would gain anything alone" {
+test "two are posted together if neither would gain anything alone, whichever knows what" {
+  (hers, his, expected) = each(
+    ("", "", "at A; at B"),
+    ("knows B", "knows A", "at B; at A"),
+    ("", "knows A", "at B; at A"),
+    ("knows B", "", "at B; at A"),
+  )
+
   first = "station A: length 3 m, walk 1 m/s\ntask X: time 3 s, with sunroof\ntask Y: time 28.5 s, with sunroof"
   gap = "station Gap: length 3 m, walk 1 m/s"
   second = first.replace("A", "B").replace("with", "without")
-  expect posts_for([first, gap, second, ana, "relief Beto: walk 1.4 m/s"], "PS") == ["at A", "at B"]
+  relief = "{ana}, {hers}\nrelief Beto: walk 1.4 m/s, {his}"
+  expect posts_for([first, gap, second, relief], "PS").join("; ") == expected
 }
 
 test "a post is printed as the line file would give it" {
@@ -89,4 +97,54 @@ test "the line is divided by its calls, with a station for everyone while they l
     == [Post { at: 2, first: 1, last: 2 }, Post { at: 7, first: 4, last: 7 }]
   expect with_line_divided(shift, needs[..2]).posts.map(post => post?.at) == [1, 2]
   expect with_line_divided(shift, needs[..1]).posts.map(post => post?.at) == [1, none]
+}
+
+test "a stretch's stations that she doesn't know go to someone else, or to nobody" {
+  stations = ["A", "B", "C", "D", "E"].map(name => overrun(name, "1")).join("\n")
+  relief = "{ana}, knows A, knows C\nrelief Beto: walk 1 m/s, knows B, knows D"
+  needs = List.filled_by(5, station => Need { station, calls: if station == 3 { 5 } else { 1 } })
+  expect with_line_divided(shift_of("{stations}\n{relief}", "P"), needs).posts
+    == [Post { at: 0, first: 0, last: 2 }, Post { at: 3, first: 1, last: 3 }]
+}
+
+// The gaps keep one station's stop from giving the next time to catch up.
+fn three_apart() -> Text {
+  ["A", "B", "C"]
+    .map(name => "{overrun(name, "50")}\nstation After {name}: length 1 m, walk 1 m/s")
+    .join("\n")
+}
+
+test "she's only posted for stations that she knows" {
+  expect posts_for([three_apart(), "{ana}, knows B"], "P") == ["at B"]
+  expect posts_for([three_apart(), "{ana}, knows After A, knows B, knows C"], "P") == ["at B, to C"]
+  expect posts_for([three_apart(), "{ana}, knows After A"], "P") == ["no post"]
+}
+
+test "an entered post may end at stations that she doesn't know, but a new one doesn't" {
+  expect posts_for([three_apart(), far, "{ana}, at B, from A, to Far, knows B"], "P")
+    == ["at B, from A, to Far"]
+  expect posts_for([three_apart(), far, "{ana}, at Far, from A, knows B"], "P") == ["at B"]
+}
+
+test "she stands at a station that she doesn't know, if that's the quickest way to the calls" {
+  // The call comes as the car enters Long, which is nearer the middle of Short than its own.
+  short = "station Short: length 1 m, walk 1 m/s\ntask X: time 6 s\ntask Y: time 5 s"
+  long = "station Long: length 30 m, walk 1 m/s\ntask X: time 290 s\ntask Y: time 299 s"
+  expect posts_for([short, long, "{ana}, knows Long"], "P") == ["at Short, to Long"]
+}
+
+test "a new post covers a station that she knows, and names no other but where she stands" (
+  seed: Int,
+) {
+  for drawn in ordered_shifts(seed) + [contested_shift(seed)] {
+    entered = with_training(drawn, seed)
+    posts = improve_posts(Forecast(entered, Sampling { seed, runs: 1 })).shift.posts
+    for index, post in posts {
+      known = entered.line.relief[index].trained_for.map(station => "S{station}")
+      if post == entered.posts[index] or known.is_empty() { continue }
+
+      names = wording.post(entered.line, post).split_text(", ").map(part => part.last_bytes(2))
+      expect names.any(name => known.has(name)) and names[1..].all(name => known.has(name))
+    }
+  }
 }
