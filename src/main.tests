@@ -646,3 +646,75 @@ test "a post has to cover a station that she knows" with scenarios {
     refused("line.txt:10: this post covers no station that Luz knows"),
   )
 }
+
+test "plan says where to train someone" with scenarios {
+  entries = """
+    station Roof: length 6 m, walk 1 m/s
+      task Fit the headliner: time 40 s
+      task Fit the visors: time 35 s
+    station Glass: length 6 m, walk 1 m/s
+      task Set the windshield: time 40 s
+      task Set the rear window: time 35.5 s
+    station Seats: length 6 m, walk 1 m/s
+      task Bolt in the seats: time 40 s
+      task Fit the bench: time 59 s
+    relief Ana: walk 1.4 m/s, knows Seats
+    """
+  expected = """
+    1 car, one every 60.0 s. Figures are for one shift, averaged over 100 runs with seed 1.
+
+                    Stops  Time lost  9 in 10 within
+    As entered        3.0     54.0 s          54.0 s
+    With the posts    3.0     16.0 s          16.0 s
+
+    Post the relief workers like this
+    Relief  Post      Tasks  Working
+    Ana     at Seats    1.0   59.0 s
+    No relief worker knows Roof, which loses 15.0 s a shift.
+
+    No permitted swap was found that saves 1.0 s or more.
+
+    Costliest stops that remain
+    When  Station  Slot  Car  Chance   Lasts  Pattern
+    0h01  Roof        1  K1     100%  15.0 s  -
+    0h02  Glass       1  K1     100%   0.5 s  -
+    0h03  Seats       1  K1     100%   0.5 s  -
+    """
+  expect_answer("plan", entries, one_car, printed(expected))
+}
+
+// The lines about training in a plan for these cars.
+fn training_advice(entries: Str, sequence: Str, options: Str = "") -> List<Text> {
+  write_file("untrained", "{line_text}\n{entries}")
+  write_file("sequence", cars_csv(sequence))
+  report = run_command("plan untrained sequence {options}").stdout
+  report.lines().filter(line => line.starts_with("No relief worker knows")).map(line => copy line)
+}
+
+test "the advice is in line order, for a second or more, after the swaps" with scenarios {
+  entries = """
+    station Spare: length 1 m, walk 1 m/s
+    station Lamp: length 6 m, walk 1 m/s
+      task Clip: time 61 s, without sunroof
+    relief Ana: walk 1.4 m/s, knows Spare
+    """
+  roof_line = "No relief worker knows Roof, which loses 10.0 s a shift."
+  lamp_line = "No relief worker knows Lamp, which loses 1.0 s a shift."
+  with_files(() => {
+    expect training_advice(entries, "SSSP", "--swaps 0") == [roof_line, lamp_line]
+    expect training_advice(entries.replace("61 s", "60.999 s"), "sssp") == [roof_line]
+    expect training_advice(entries, "SSSP") == [lamp_line]
+  })
+}
+
+test "there's no advice for a station that anyone knows, or with no relief workers" with scenarios {
+  // Nobody can help with a car's only task, so she gets no post.
+  lamp = "station Lamp: length 6 m, walk 1 m/s\ntask Clip: time 70 s"
+  ana = "relief Ana: walk 1.4 m/s, knows Roof"
+  with_files(() => {
+    expect training_advice("{lamp}\n{ana}", "P").size == 1
+    expect training_advice("{lamp}\n{ana}\nrelief Luz: walk 1 m/s, knows Lamp", "P").is_empty()
+    expect training_advice("{lamp}\n{ana}\nrelief Luz: walk 1 m/s", "P").is_empty()
+    expect training_advice(lamp, "P").is_empty()
+  })
+}

@@ -57,7 +57,26 @@ fn posts(plan: Plan) -> Text {
     "No new posts were found that save {mean_time(least_saving_ms)} or more"
   }
 
-  "{title}\n{forecast_report.relief(plan.planned)}"
+  "{title}\n{forecast_report.relief(plan.planned)}{training_gaps(plan.planned)}"
+}
+
+// A line for each station at which it could pay to train someone.
+fn training_gaps(forecast: Forecast) -> Text {
+  line = forecast.shift.line
+  runs = forecast.sampling.runs
+  var said = ""
+  for index, station in line.stations {
+    lost_ms = forecast.stations[index].stopped_ms
+    if lost_ms < least_saving_ms * runs or line.relief.any(relief => relief.knows(index)) {
+      continue
+    }
+
+    said.add(
+      "No relief worker knows {station.name}, which loses {mean_time(lost_ms, runs)} a shift.\n"
+    )
+  }
+
+  said
 }
 
 fn swaps(plan: Plan) -> Text {
