@@ -154,6 +154,8 @@ fn better_post(shift: Shift, relief: Size, seed: Int, posts: [Post]) -> Post? {
 
   var suitable = List<Post>()
   for post in posts {
+    invariant every kept in suitable { suits(shift.line, relief, kept) }
+
     suitable.push_unique(trimmed(post, shift.line.relief[relief]) else continue)
   }
 

@@ -177,4 +177,10 @@ pub proof fn line_only_pauses(stops: [Stop], from: Int, to: Int) {
 pub proof fn nobody_does_two_jobs_at_once(shift: Shift, run: Run, person: Size, now: Int) {
   require are_kept(shift, run)
   claim run.log.count(work => work.person == person and work.began <= now < work.ended) <= 1
+
+  prove every index, later in run.log {
+    every earlier in run.log[..index] {
+      if earlier.person == later.person { earlier.ended <= later.began }
+    }
+  }
 }
