@@ -26,7 +26,7 @@ Bumpers        51.1 s   12.2     0.0   11.2  2 min 22 s
 Doors          51.0 s    2.6     0.0    0.8       0.9 s
 
 Relief  Post       Tasks     Working
-Lupita  at Wiring   20.9  6 min 35 s
+Lupita  at Wiring   20.4  6 min 33 s
 
 Costliest stops
 When  Station  Slot  Car   Chance   Lasts  Pattern
@@ -40,7 +40,7 @@ When  Station  Slot  Car   Chance   Lasts  Pattern
 2h45  Bumpers   159  K259    100%  19.5 s  tow, 3 of the last 5
 3h05  Bumpers   180  K280    100%  18.4 s  tow, 2 of the last 5
 3h20  Bumpers   195  K295    100%  17.4 s  tow, 2 in a row
-and 266 more
+and 267 more
 ```
 "When" is the time into the shift, and a slot is a place in the sequence. "Helped" counts the calls
 on which a relief worker arrived in time to take a task. "Pattern" names the option, or the lack of
@@ -54,18 +54,22 @@ $ tmp/keepup plan example/line.txt example/cars.csv
 
                       Stops    Time lost  9 in 10 within
 As entered             80.7  12 min 26 s     13 min 01 s
-With the posts          8.2       35.7 s          50.9 s
-With posts and swaps    6.6       19.4 s          30.5 s
+With the posts         36.3   4 min 01 s      4 min 30 s
+With posts and swaps   36.1   3 min 20 s      3 min 46 s
 
 Post the relief workers like this
-Relief  Post                              Tasks      Working
-Lupita  at Carpet, from Wiring, to Doors  163.0  47 min 41 s
+Relief  Post                               Tasks      Working
+Lupita  at Cockpit, from Wiring, to Seats  110.6  30 min 57 s
+No relief worker knows Cockpit, which loses 14.3 s a shift.
+No relief worker knows Carpet, which loses 14.9 s a shift.
+No relief worker knows Bumpers, which loses 2 min 31 s a shift.
+No relief worker knows Doors, which loses 9.7 s a shift.
 
 Swap these cars
-Slot  Car   Options       Slot  Car   Options   Saves
- 193  K293  leather  <->   195  K295  tow      10.1 s
-  51  K151  hybrid   <->    54  K154  -         3.8 s
- 161  K261  -        <->   164  K264  hybrid    2.5 s
+Slot  Car   Options       Slot  Car   Options              Saves
+ 180  K280  tow      <->   185  K285  sunroof             14.2 s
+ 168  K268  -        <->   173  K273  leather tow hybrid  13.1 s
+ 195  K295  tow      <->   200  K300  -                   13.0 s
 
 …
 ```
@@ -73,6 +77,11 @@ It goes on to list the stops that remain. It suggests up to `--swaps` swaps (3),
 up to `--reach` slots (5). Copy the posts and swaps into your files, and `forecast` gives the plan's
 figures. The search is a heuristic, so a better plan may exist. On four cores, the example takes under
 a second, 480 cars on 24 stations 15 seconds, and 600 cars on 40 stations a minute.
+
+Lupita knows Wiring, Roof, Glass and Seats, so she only works at those, and Cockpit is just where she
+stands. The lines under the posts show where to train someone. They name each station that no relief
+worker knows, and that still loses a second or more with the plan's posts and swaps. A post is printed
+without `knows`, so keep those when you copy it.
 
 ## Why does it stop there?
 ```
@@ -106,7 +115,8 @@ options: sunroof, leather, tow, hybrid
 
 station Roof: length 9 m, walk 1.1 m/s
   task Fit the headliner: time 44 s
-  task Bolt in the sunroof: time 26 s, with sunroof
+  task Bolt in the sunroof: time 18 s, with sunroof
+  task Connect the drains: time 8 s, with sunroof, after Bolt in the sunroof
 
 station Seats: length 8 m, walk 1.2 m/s
   task Bolt in the front seats: time 30 s
@@ -114,15 +124,30 @@ station Seats: length 8 m, walk 1.2 m/s
   task Fit the leather bench: time 36 s, with leather
 
 relief Lupita: walk 1.4 m/s, at Seats, from Roof, to Seats
-relief Mateo: walk 1.3 m/s
+relief Mateo: walk 1.3 m/s, knows Seats
 ```
 | Entry | Meaning |
 |-|-|
 | `line` | Comes first. A car arrives every `cycle`, `spacing` behind the last. A task takes up to `variation` more or less than its standard time. A worker with a task to hand over calls for help if she expects to finish past the end of her station, or within the optional `margin` of it. She also calls if a task runs long and carries her there. |
 | `options` | Every option that a task or a car may name, so that a misspelling is caught. |
 | `station` | One worker, and the stretch that she works in. List them in order. Enter a gap as a station with no tasks. |
-| `task` | Work for one person, at the station above it. It's for cars that have every `with` and no `without`. A relief worker only takes whole tasks, so list separately what two people could do side by side. |
-| `relief` | She stands `at` a station, and answers calls `from` one `to` another, or else only at her own. Without `at`, she answers none, and `plan` looks for a post for her. |
+| `task` | Work for one person, at the station above it. It's for cars that have every `with` and no `without`. A relief worker only takes whole tasks, so list separately what two people could do side by side. Each `after` names a task that it waits for, which has to be listed above it at the same station. |
+| `relief` | She stands `at` a station, and answers calls `from` one `to` another, or else only at her own. Without `at`, she answers none, and `plan` looks for a post for her. Each `knows` names a station that she's trained for. With none, she knows them all. |
+
+**Order.** A task is ready on a car once every task that it's `after` has ended there, whoever did it.
+If the car doesn't get one of those, the task waits for whatever that one is after. Whoever needs a
+task begins the first listed that's ready and that nobody has begun. If tasks are left but none is
+ready:
+- A relief worker waits beside the car, and answers no other call. When the worker ends her task, the
+  relief worker picks first. Waiting isn't counted as "Working", or drawn in a trace.
+- The station's worker leaves them all to the relief worker, and goes on to her next car. The line
+  still stops if the car that she left reaches the end unfinished.
+
+**Training.** A relief worker only answers a call where her post covers and she `knows` the station.
+She may stand at one that she doesn't know, or walk through it. A post that covers no station that she
+knows is refused.
+
+Names ignore case, and giving an `after` or a `knows` twice is harmless.
 
 ## The car sequence
 A UTF-8 CSV, in build order. From a spreadsheet, save it as "CSV UTF-8". Options are separated by
@@ -145,6 +170,8 @@ K102,,
   that of the shift as entered. That's about the simulated runs, and not a promise for a real shift.
 - Posts only change if that saves at least a second a shift, before any swaps. For each relief worker
   whose post changes, putting her alone back at her entered post would lose at least a second more.
+- A new post covers a station that she knows, and any end of it where she doesn't stand is a station
+  that she knows. Those ends are what's printed as `from` and `to`.
 - Each swap is between cars with different tasks, and saves at least a second a shift. Those savings
   add up to what the plan gains on top of its posts.
 - The step that adds a swap first tests that its gain is more than chance. That test's arithmetic is
@@ -161,11 +188,14 @@ K102,,
 
 **Checked at run time,** by an audit of each run in a forecast, a plan's figures or a trace:
 - Every car gets each task that it requires exactly once, and no other task.
+- No task is begun on a car until every task that the car gets and that it's after, directly or
+  through others, has ended.
 - The car is inside the station for the whole of a task, which goes no faster than the variation
   allows.
 - Nobody does two tasks at once. Everyone has time to walk, at her own speed, from where she began the
   shift and from each task to the next.
-- A station's worker works only there, and a relief worker only where her post covers.
+- A station's worker works only there, and a relief worker only where her post covers and she knows
+  the station.
 
 It's proved that a run which passes the audit keeps these rules, as src/rules.stet states them, and
 that no forecast or trace is made from a run that breaks one. It isn't proved that the simulation
@@ -175,13 +205,15 @@ runs aren't audited, and none of their figures are printed.
 **Checked by the compiler:** the program uses no clock, and no randomness but the seed's.
 
 **Only tested:**
-- Reading the files, including that no car is lost, and which cars are locked.
+- Reading the files, including that no car is lost, which cars are locked, and what each `after` and
+  `knows` names.
 - That simulated runs pass the audit, and that trials behave as reported runs do.
-- When workers call, who answers, that she only sets off once she's called, and that the line stops
-  no longer than it has to. Whole runs are compared with a separate model that moves everyone a
-  millisecond at a time. Another test checks that nobody passes her margin with a task not begun,
-  unless she calls.
-- A forecast's other totals, and the printed reports. One script compares this page's examples with
-  the program. Another follows a printed plan by hand, and checks that it gets the promised forecast.
+- When workers call, who answers, that she only sets off once she's called, who takes which ready task,
+  who waits or leaves, and that the line stops no longer than it has to. Whole runs are compared with a
+  separate model that moves everyone a millisecond at a time. Another test checks that nobody passes
+  her margin with a task not begun, unless she calls.
+- A forecast's other totals, and the printed reports, including where to train someone. One script
+  compares this page's examples with the program. Another follows a printed plan by hand, and checks
+  that it gets the promised forecast.
 - That task times follow their distribution, and how good the plans are. On short shifts with no
   variation, the suggested swap is compared with every permitted one.
