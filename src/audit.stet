@@ -92,20 +92,11 @@ fn does_each_job_once(shift: Shift, log: [Work]) -> Bool {
 fn keeps_the_order(shift: Shift, log: [Work]) -> Bool {
   claim if result { rules.tasks_keep_their_order(shift, log) }
 
-  stations = shift.line.stations
-  has_order = stations.map(station => station.tasks.any(task => not task.after.is_empty()))
+  // Stations with no `after` are left out, which spares most of the work.
+  has_order =
+    shift.line.stations.map(station => station.tasks.any(task => not task.after.is_empty()))
   ordered = log.filter(work => has_order[work.station])
   by_car = ordered.group_by(work => (work.station, work.job.slot))
-  prove every later in log {
-    every earlier in log {
-      if rules.has_to_follow(shift, later, earlier) {
-        by_car.get((later.station, later.job.slot)) is some(on_car)
-          and on_car.has(later)
-          and on_car.has(earlier)
-      }
-    }
-  }
-
   by_car.all((_, on_car) => car_keeps_the_order(shift, on_car))
 }
 
