@@ -1,4 +1,4 @@
-import ./fixtures { random_shift }
+import ./fixtures { ordered_shifts, random_shift }
 import ./forecast { audited_run }
 import ./simulation { Simulator }
 
@@ -16,7 +16,7 @@ fn overrun_ms(shift: Shift, run: Run, station: Size, slot: Size) -> Int {
 test "a chart shows a stop, and its length, just where a car reached the end unfinished" (
   seed: Int,
 ) {
-  shift = random_shift(seed)
+  shift = each(random_shift(seed), ordered_shifts(seed)[1])
   run = audited_run(Simulator(shift, seed), 1)
   for station in 0..shift.line.stations.size {
     chart = text(shift, run, station, none)

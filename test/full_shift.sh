@@ -9,7 +9,8 @@ awk -v stations="${STATIONS:-24}" 'BEGIN {
   for (s = 0; s < stations; s++) {
     print "station S" s ": length " 8 + s % 3 " m, walk 1.1 m/s"
     print "task A: time 20 s\ntask B: time 15 s\ntask C: time 11 s"
-    print "task D: time " 8 + s * 7 % 20 " s, with o" s % 6
+    print "task D: time " 8 + s * 7 % 20 " s, with o" s % 6 (s % 2 ? ", after B" : "")
+    if (s % 4 == 1) print "task E: time 2 s, after D"
   }
 }' > stations.txt
 
@@ -26,7 +27,12 @@ awk -v cars="${CARS:-480}" 'BEGIN {
   }
 }' > cars.csv
 
-{ cat stations.txt; printf 'relief R%s: walk 1.4 m/s\n' 1 2 3; } > line.txt
+cat > relief.txt <<END
+relief R1: walk 1.4 m/s, knows S13, knows S14, knows S17, knows S19, knows S20, knows S22
+relief R2: walk 1.4 m/s, knows S1, knows S2, knows S5, knows S8, knows S11
+relief R3: walk 1.4 m/s
+END
+cat stations.txt relief.txt > line.txt
 
 "$PROGRAM" forecast line.txt cars.csv > forecast
 "$PROGRAM" forecast line.txt cars.csv | cmp - forecast
@@ -43,7 +49,7 @@ fi
 # Copy the printed posts and swaps into the files, as a supervisor would.
 {
   cat stations.txt
-  awk -F '  +' '/^R[0-9] / { print "relief " $1 ": walk 1.4 m/s, " $2 }' plan
+  awk -F '  +' '/^R[0-9] / { print $2 }' plan | paste -d , relief.txt -
 } > planned.txt
 awk -F '<->' '
   NR == FNR { from[$1 + 0] = $2 + 0; from[$2 + 0] = $1 + 0; next }
