@@ -1,7 +1,11 @@
 # Notes
 
 ## Open questions
-None.
+- Who finishes a car that its worker has left to a relief worker, who then has to go? A worker used
+  never to come back to such a car. But the relief worker begins no task from her `until` on, her call
+  isn't passed on, and the car has to get every task (rule 1). So the worker comes back, as soon as
+  the relief worker has gone and her own hands are free. She doesn't see it coming and stay by the car.
+  If on the floor she would, or the relief worker would stay late, that stop is forecast too long.
 
 ## Rules that must always hold
 1. Every car gets each task that it requires exactly once, and no other task.
@@ -19,6 +23,8 @@ None.
 11. No task is begun on a car until every task that the car gets and that it's after, directly or
     through others, has ended.
 12. No forecast or plan has a relief worker working at a station that she doesn't know.
+13. No relief worker is sent to a car, or begins a task, at or after her `until`.
+14. A file with no `until` gets the answers that it got before there was such a word.
 
 ## Other rules
 - A shift starts with an empty line, as its first car enters the first station, and lasts until all
@@ -45,9 +51,16 @@ None.
 - A relief worker who finds tasks left, but none ready, waits beside the car and moves with it. She
   isn't free for another call. Waiting isn't counted as "Working", or drawn in a trace.
 - A station's worker never waits for a task. If none that's left is ready, she leaves them all to the
-  relief worker, walks to her next car and doesn't come back. The car that she left still stops the
-  line if it reaches the end unfinished. She may call for her next car meanwhile, and another relief
-  worker may answer.
+  relief worker, even one whose `until` has passed, and walks to her next car. The car that she left
+  still stops the line if it reaches the end unfinished. She may call for her next car meanwhile, and
+  another relief worker may answer.
+- `until` is a time into the shift, with line stops included. Before it, a relief worker works as if
+  she had none. At it, she gives up a car that she's walking to or waiting beside, and only finishes a
+  task that's in her hands, which counts in "Tasks" and "Working". A call that she had answered isn't
+  passed on or made again, and the station's worker does what's left.
+- A worker only comes back to a car that she left if its relief worker goes with tasks not begun. She
+  first finishes a task that's in her hands, even one that she began at that very moment. She then
+  takes her cars in order, so one that she was partway through waits for her.
 - A relief worker with no `knows` knows every station. She may stand at, or walk through, one that she
   doesn't know. A post that covers no station that she knows is refused.
 - A relief worker waits halfway along her station, and walks back there when she's free. She can be
@@ -68,11 +81,11 @@ None.
   swaps' test against chance doesn't apply to posts.
 - Two people who trade places needn't save a second between them, on top of the others' moves.
 - A new post covers a station that she knows, and she knows any `from` or `to` that it prints. A post
-  that doesn't change is printed as before, and no post is printed with `knows`.
+  that doesn't change is printed as before, and no post is printed with `knows` or `until`.
 - Under its table of posts, new or not, `plan` names each station that no relief worker knows and that
   loses at least a second a shift with the plan's posts and swaps, in line order. That's the time
-  that's put down to the station, before it's rounded. Someone with no post still knows her stations,
-  and a line with no relief workers gets no such lines.
+  that's put down to the station, before it's rounded. Someone who has no post, or has to go, still
+  knows her stations, and a line with no relief workers gets no such lines.
 - A swap is only suggested if it saves at least a second a shift, and more than twice the standard
   error of that saving. `plan` accepts `--runs 1`, where there's no such error, so saving a second is
   enough. A swap's saving is on top of the posts and of the swaps listed above it. Cars that need the
@@ -86,6 +99,7 @@ None.
 - A line file can't have control characters other than tabs, even in a comment.
 - Numbers need their unit and have at most three decimals. The cycle is 1 to 3600 s, a task 0.1 to
   3600 s, a station or the spacing 1 to 100 m, the margin up to 100 m and the variation up to 90%.
-  Walking is 0.1 to 10 m/s, and has to be faster than the line.
+  Walking is 0.1 to 10 m/s, and has to be faster than the line. An `until` is 0 to 1440 min, and can
+  only be given once.
 - A length is rounded down to a millisecond of the conveyor's travel, and a walking speed to a
   thousandth of the conveyor's speed.
