@@ -21,6 +21,7 @@ pub table Quantity | unit: Str | low: Number | high: Number {
   margin           | "m"       | 0           | 100
   speed            | "m/s"     | 0.1         | 10
   variation        | "%"       | 0           | 90
+  time_into_shift  | "min"     | 0           | 1440
 }
 
 fn split_field(text: Str) -> Field {

@@ -57,6 +57,7 @@ test "each range takes in its ends, and not a thousandth more" {
     (Quantity.margin, "-0.001 m", "0 m", "100 m", "100.001 m"),
     (Quantity.speed, "0.099 m/s", "0.1 m/s", "10 m/s", "10.001 m/s"),
     (Quantity.variation, "-0.001%", "0%", "90%", "90.001%"),
+    (Quantity.time_into_shift, "-0.001 min", "0 min", "1440 min", "1440.001 min"),
   )
   for value in [low, high] {
     expect only_entry("x: n {value}").thousandths("n", quantity) succeeds

@@ -49,7 +49,12 @@ pub fn Station.tasks_after(self, earlier: Size) -> List<Bool> {
   found
 }
 
-pub data Relief { name: Text, pace: Pace, trained_for: List<Size> = [] }
+pub data Relief {
+  name: Text,
+  pace: Pace,
+  trained_for: List<Size> = [],
+  until_ms: Int? = none,  // how far into the shift she has to go, with line stops included
+}
 
 // Someone whose training isn't listed knows every station.
 pub fn Relief.knows(self, station: Size) -> Bool {

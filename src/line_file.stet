@@ -3,6 +3,8 @@ import ./entry as syntax { Entry }
 import ./input { Mistake, is_same_name }
 import ./line { Line, Pace, Post, Relief, Station, Task, conveyor_pace }
 
+const ms_per_thousandth_of_minute = 60
+
 // There's a post for each relief worker, which is none if she hasn't been given one.
 pub data LineFile { line: Line, posts: List<Post?> }
 
@@ -99,6 +101,11 @@ fn read_station(entry: Entry, earlier: [Station], conveyor: Conveyor) -> Station
   }
 }
 
+fn read_until(entry: Entry) -> Int? {
+  if entry.value("until") is none { return none }
+  entry.thousandths("until", :time_into_shift) * ms_per_thousandth_of_minute
+}
+
 fn station_named(entry: Entry, name: Str, stations: [Station]) -> Size {
   stations.find_where(station => is_same_name(station.name, name))
     else fail entry.mistake("there's no station named `{name}`")
@@ -162,9 +169,13 @@ pub fn parse(text: Str) -> LineFile {
         station.tasks.push(read_task(entry, station.tasks, line.options))
       }
       "relief" => {
-        entry.allow_only(["walk", "at", "from", "to", "knows"])
+        entry.allow_only(["walk", "at", "from", "to", "knows", "until"])
         name = read_name(entry, line.relief.map(relief => relief.name))
-        line.relief.push(Relief { name, pace: read_pace(entry, conveyor) })
+        line.relief.push(Relief {
+          name,
+          pace: read_pace(entry, conveyor),
+          until_ms: read_until(entry),
+        })
       }
       else => fail entry.mistake("expected options, station, task or relief, not `{entry.kind}`")
     }

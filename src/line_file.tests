@@ -81,6 +81,19 @@ test "a relief worker knows stations above or below her, and needn't know where 
   expect file.posts == [none, Post { at: 0, first: 0, last: 2 }, none]
 }
 
+test "the time that a relief worker goes is read to the millisecond" {
+  (given, until_ms) = each(
+    ("", none),
+    ("until 0 min", some(0)),
+    ("until 0.001 min", some(60)),
+    ("at Toldo, Until 150min", some(9_000_000)),
+    ("until 1440 min", some(86_400_000)),
+  )
+  expect parse("{top}\nrelief Ana: walk 1 m/s, {given}").line.relief[0].until_ms == until_ms
+}
+
+const until_range = "`until` has to be from 0 to 1440 min, with at most three decimals"
+
 test "a mistake is reported with its line" {
   (entry, message) = each(
     ("stasion A: length 6 m", "expected options, station, task or relief, not `stasion`"),
@@ -97,6 +110,14 @@ test "a mistake is reported with its line" {
     ("relief A: walk 1 m/s, knows", "there's no station named ``"),
     ("relief A: walk 1 m/s, at Toldo, knows Vestidura", "this post covers no station that A knows"),
     ("relief A: walk 1 m/s, at Vestidura, knows Toldo", "this post covers no station that A knows"),
+    ("relief A: walk 1 m/s, until", "`until` needs its unit, which is min"),
+    ("relief A: walk 1 m/s, until 90 s", "`until` needs its unit, which is min"),
+    ("relief A: walk 1 m/s, until min", until_range),
+    ("relief A: walk 1 m/s, until -1 min", until_range),
+    ("relief A: walk 1 m/s, until 1.0001 min", until_range),
+    ("relief A: walk 1 m/s, until 2h30 min", until_range),
+    ("relief A: walk 1 m/s, until 5 min, until 5 min", "`until` is given twice"),
+    ("station A: length 6 m, walk 1 m/s, until 5 min", "`until` isn't one of: length, walk"),
     ("relief A: walk 1 m/s, to Toldo", "`at` is missing"),
     (
       "relief A: walk 1 m/s, at Vestidura, to Toldo",
