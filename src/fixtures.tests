@@ -3,6 +3,7 @@ import random
 import ./cars
 import ./line_file
 import ./shift { Shift }
+import ./simulation { Simulator }
 
 // Builds a shift on a line that moves 0.1 m/s, with a car each minute. `sequence` has a letter for
 // each car: S for a sunroof and P for a plain one, in lower case if it's locked.
@@ -157,4 +158,50 @@ pub fn with_training(take shift: Shift, seed: Int) -> Shift {
   }
 
   shift
+}
+
+// Most of the relief workers have to go partway through. It's often just as some task begins or
+// ends, or in the middle of one of her own.
+pub fn with_departures(take shift: Shift, seed: Int) -> Shift {
+  var rng = random.stream(seed, 3)
+  for index in 0..shift.line.relief.size {
+    log = Simulator(shift, seed).run(1, keeps_log: true).log
+    hers = log.filter(work => work.person == shift.line.stations.size + index)
+    work = rng.choice(if rng.chance(0.7) { hers } else { log }) else continue
+    times = [work.began - 50, work.began, work.began + 1, work.ended, rng.between(0, work.ended)]
+    shift.line.relief[index].until_ms = max(times[rng.below(times.size)], 0)
+  }
+
+  shift
+}
+
+// A short shift on which workers often leave a car to a relief worker, who then has to go. Its
+// stations hold several cars, so a worker may have left one, and be partway through the next.
+pub fn deserted_shift(seed: Int) -> Shift {
+  var rng = random.new(seed)
+  var line = "line: cycle 1 s, spacing 1 m, variation {rng.below(2) * 60}%, "
+  line.add("margin {rng.below(3)} m\noptions: sunroof\n")
+
+  for station in 0..2 {
+    line.add("station S{station}: length {rng.between(1, 4)} m, walk {rng.between(2, 9)} m/s\n")
+    line.add("task First: time 0.{rng.between(2, 6)} s\n")
+    line.add("task Long: time {rng.between(1, 2)}.{rng.below(2) * 5} s, with sunroof\n")
+    for task in 0..rng.between(1, 4) {
+      after = if rng.chance(0.7) { "after Long" } else { "" }
+      line.add("task T{task}: time 0.{rng.between(1, 6)} s, {after}\n")
+    }
+  }
+
+  for relief in 0..rng.between(1, 4) {
+    line.add("relief R{relief}: walk {rng.between(4, 9)} m/s, at S{rng.below(2)}, from S0, to S1\n")
+  }
+
+  var sequence = ""
+  for _ in 0..6 { sequence.push_char(Char("SSP"[rng.below(3)])) }
+  with_departures(read_shift(line, cars_csv(sequence)), seed)
+}
+
+// One of each kind of crowded shift, with relief workers who have to go.
+pub fn shifts_with_departures(seed: Int) -> List<Shift> {
+  ordered_shifts(seed).map(shift => with_departures(shift, seed)) + [deserted_shift(seed)]
 }

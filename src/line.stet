@@ -65,6 +65,9 @@ pub fn Relief.knows_any_of(self, post: Post) -> Bool {
   @trained_for.is_empty() or @trained_for.any(station => post.covers(station))
 }
 
+// From that very moment on, she answers no call and begins no task.
+pub fn Relief.has_to_go(self, now: Int) -> Bool { @until_ms is some(until) and until <= now }
+
 // A relief worker stands halfway along the station `at`, and answers calls from `first` to `last`.
 pub data Post { at: Size, first: Size, last: Size } where first <= at <= last
 

@@ -1,15 +1,15 @@
 // A slow model of a run, which moves every car and person a millisecond at a time. It shares only
 // the shift and the drawn task times with the simulation.
 import ./fixtures {
-  ordered_shifts, random_shift, roof, shift_of, tight_shift, uneven_shift, with_training,
+  deserted_shift, ordered_shifts, random_shift, roof, shift_of, shifts_with_departures, tight_shift,
+  uneven_shift, with_training,
 }
 import ./history { History }
 import ./luck { Luck }
 import ./shift { Job, Shift }
 import ./simulation { Call, Run, Simulator, Stop, Work }
 
-// `car` is the car that she's working on, waiting beside or heading for. A worker doesn't go back
-// to a car before `first_slot`.
+// `car` is the car that she's working on, waiting beside or heading for.
 data Hand {
   place: Int,
   home: Int,
@@ -17,7 +17,7 @@ data Hand {
   car: Call? = none,
   work_left: Int = 0,
   is_waiting: Bool = false,
-  first_slot: Int = 0,
+  has_gone: Bool = false,
 }
 
 data Model {
@@ -26,6 +26,8 @@ data Model {
   car_places: List<Int>,
   hands: List<Hand> = [],
   waiting: List<List<Job>> = [],
+  left: List<Call> = [],  // by their workers, to a relief worker
+  answered: List<Call> = [],
   now: Int = 0,
   is_moving: Bool = true,
   run: Run = Run {},
@@ -84,9 +86,22 @@ fn Model.step_toward(self, place: Int, pace: Int, car: Call, car_place: Int) -> 
   max(car_place, @shift.line.stations[car.station].start).clamp(place - pace, place + pace)
 }
 
+// Her hands are free, so she gives up any car. What's left on it is for its worker.
+fn Model.go_elsewhere(edit self, person: Size) {
+  car = @hands[person].car.take() else return
+  @hands[person].is_waiting = false
+  if @left.has(car) {
+    @left.retain(other => other != car)
+    if @hands[car.station].work_left == 0 { @choose_work(car.station) }
+  }
+}
+
 fn Model.choose_work(edit self, person: Size) {
+  if @hands[person].has_gone { return @go_elsewhere(person) }
+
   if person < @waiting.size {
-    next = @waiting[person].first_where(job => job.slot >= @hands[person].first_slot)
+    next =
+      @waiting[person].first_where(job => not @left.has(Call { station: person, slot: job.slot }))
     @hands[person].car = next.map(job => Call { station: person, slot: job.slot })
   } else if @hands[person].car is some(called) and not @has_waiting_task(called) {
     @hands[person].car = none
@@ -101,7 +116,7 @@ fn Model.choose_work(edit self, person: Size) {
     job => job.slot == car.slot and @is_ready(car.station, job)
   ) else {
     if person == car.station {
-      @hands[person].first_slot = car.slot + 1
+      @left.push(car)
       @choose_work(person)
     } else {
       @hands[person].is_waiting = true
@@ -157,7 +172,7 @@ fn Model.steps_to(self, hand: Hand, car: Call) -> Int {
 }
 
 fn Model.send_relief(edit self, call: Call) {
-  if not @has_waiting_task(call) or @hands[@waiting.size..].any(hand => hand.car == call) { return }
+  if not @has_waiting_task(call) or @answered.has(call) { return }
 
   var free = List<(Int, Int)>()
   for index, post in @shift.posts {
@@ -166,12 +181,16 @@ fn Model.send_relief(edit self, call: Call) {
     if post is some(zone)
         and zone.first <= call.station <= zone.last
         and (known == [] or known.has(call.station))
+        and not @hands[person].has_gone
         and @hands[person].car is none {
       free.push((@steps_to(@hands[person], call), person))
     }
   }
 
-  if free.min() is some((_, nearest)) { @hands[nearest].car = call }
+  if free.min() is some((_, nearest)) {
+    @hands[nearest].car = call
+    @answered.push(call)
+  }
 }
 
 fn Model.car_at_boundary(self) -> Call? {
@@ -186,13 +205,18 @@ fn Model.car_at_boundary(self) -> Call? {
 }
 
 fn Model.tick(edit self) {
-  // This repeats, since a relief worker who is sent for may be standing right beside the car.
+  for index, relief in @shift.line.relief {
+    if relief.until_ms == @now { @hands[@waiting.size + index].has_gone = true }
+  }
+
+  // This repeats, since a relief worker who is sent for may be standing right beside the car, and
+  // one may take the last task on a car that its worker is coming back to.
   loop {
+    before = @hands
     for person in 0..@hands.size {
       if @hands[person].work_left == 0 { @take_turn(person) } else { @call_at_margin(person) }
     }
 
-    before = @hands
     for index in 0..@run.calls.size { @send_relief(@run.calls[index]) }
     if @hands == before { break }
   }
@@ -252,6 +276,11 @@ test "so do those whose relief workers only know some stations" (seed: Int) {
   expect Simulator(shift, seed).run(1, keeps_log: true) == modeled_run(shift, seed)
 }
 
+test "so do those whose relief workers have to go" (seed: Int) {
+  shift = shifts_with_departures(seed)[each(0..4)]
+  expect Simulator(shift, seed).run(1, keeps_log: true) == modeled_run(shift, seed)
+}
+
 test "so do those in which a task outlasts a stop, and then ends just at the margin" (seed: Int) {
   // With no relief workers, the margin can be moved without changing when a task ends.
   var shift = tight_shift(seed)
@@ -298,6 +327,18 @@ test "on ordered shifts, tasks are often passed over, and cars left to a relief 
   }
 
   expect passed_over > 30 and left > 10
+}
+
+test "on deserted shifts, a worker often comes back to a car from a later one" {
+  var came_back = 0
+  for seed in 0..100 {
+    log = Simulator(deserted_shift(seed), seed).run(1, keeps_log: true).log
+    came_back += Int([0, 1].any(worker => {
+      not log.filter(work => work.person == worker).map(work => work.job.slot).is_sorted()
+    }))
+  }
+
+  expect came_back > 20
 }
 
 test "a relief worker who is already beside the car begins at once" {

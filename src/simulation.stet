@@ -1,5 +1,5 @@
-// Steps a shift from one event to the next: someone meets a car or finishes a task, or an
-// unfinished car reaches the margin or the end of a station.
+// Steps a shift from one event to the next: someone meets a car, finishes a task or has to go, or
+// an unfinished car reaches the margin or the end of a station.
 import ./agenda { Agenda }
 import ./line { conveyor_pace }
 import ./luck { Luck }
@@ -56,7 +56,7 @@ pub fn Simulator.run(self, number: Int, keeps_log: Bool = false) -> Run {
     jobs_begun: List.filled(line.stations.size, 0),
   }
 
-  for station in 0..line.stations.size { floor.send(station, floor.next_visit(station, 0)) }
+  for station in 0..line.stations.size { floor.send_on(station) }
   while floor.pass_to_next_event() { floor.act() }
   take floor.run
 }
@@ -90,7 +90,8 @@ pub proof fn no_change_speeds_up_a_task(before: Simulator, after: Simulator, num
   }
 }
 
-// A call stays open until every task on its car has been begun.
+// A call stays open until every task on its car has been begun. It keeps its helper even after she
+// has gone, so that nobody else answers it.
 data OpenCall { visit: Visit, helper: Size? = none }
 
 // The state of the shop floor during a run.
@@ -101,11 +102,12 @@ type Floor {
   keeps_log: Bool,
   conveyor: Conveyor,
   people: List<Person>,
-  dues: Agenda,                     // each person's `due`
-  deadlines: Agenda,                // the deadline of each person's visit
+  dues: Agenda,                     // each person's `due`, or when she has to give up her car
+  deadlines: Agenda,                // the deadline of the first car that each person has to finish
   margins: Agenda,                  // the `moved_ms` at which each worker calls, if still busy
   jobs_begun: List<Int>,            // for each station
   open_calls: List<OpenCall> = [],  // oldest first
+  left_cars: List<Visit> = [],      // those whose remaining tasks are left to a relief worker
   run: Run = Run {},
 }
   claim every work in @run.log {
@@ -118,9 +120,16 @@ fn Floor.has_waiting_job(self, visit: Visit) -> Bool {
   @waiting_jobs(visit.station).first_where(job => job.slot >= visit.slot)?.slot == visit.slot
 }
 
-// The first car from this slot on that still has a task for someone to begin at this station.
-fn Floor.next_visit(self, station: Size, from: Size) -> Visit? {
-  slot = (try @waiting_jobs(station).first_where(job => job.slot >= from)).slot
+fn Floor.until_ms(self, person: Size) -> Int {
+  @shift.line.relief.get(person - @shift.line.stations.size)?.until_ms else never_ms
+}
+
+// The first car that still has a task for this station's worker to begin.
+fn Floor.next_visit(self, station: Size) -> Visit? {
+  slot = (try @waiting_jobs(station).first_where(job => {
+    not @left_cars.any(left => left.station == station and left.slot == job.slot)
+  })).slot
+
   bounds = @shift.line.stations[station]
   Visit { station, slot, start: bounds.start, deadline: @conveyor.moved_ms_at(slot, bounds.end) }
 }
@@ -143,8 +152,8 @@ fn Floor.act(edit self) {
   @answer_calls()
 }
 
-// Someone has met her car, or ended a task on it. A relief worker who was already waiting there
-// picks before the worker does.
+// Someone has met her car, ended a task on it, or has to go. A relief worker who was already
+// waiting there picks before the worker does.
 fn Floor.take_turn(edit self, person: Size) {
   visit = @people[person].visit() else panic("an idle person is never due")
   if @call_for(visit)?.helper is some(helper) and @people[helper].activity is :waiting(_) {
@@ -156,27 +165,58 @@ fn Floor.take_turn(edit self, person: Size) {
 
 // Sends someone to a car, or else home.
 fn Floor.send(edit self, person: Size, to: Visit?) {
+  require to is none or @conveyor.now < @until_ms(person)
+
   match to {
     some(visit) => @people[person].go_to(visit, @conveyor)
     none => @people[person].go_home(@conveyor)
   }
 
-  @dues.set(person, @people[person].due)
+  @dues.set(person, if to is none { never_ms } else { min(@people[person].due, @until_ms(person)) })
   @deadlines.set(person, to?.deadline else never_ms)
 }
 
+// Sends a station's worker to her next car.
+fn Floor.send_on(edit self, station: Size) {
+  @margins.set(station, never_ms)
+  @send(station, @next_visit(station))
+}
+
 // Gives someone who is beside her car the first job that's ready there. If there's none, a worker
-// goes on to her next car for good. A relief worker stays while the car has a task for her.
+// leaves the rest to the relief worker, who stays while the car has a task for her, or until she
+// has to go. A worker with an earlier car to go back to begins nothing more here.
 fn Floor.pick_job(edit self, person: Size, visit: Visit) {
-  if @find_ready_job(person, visit) is some(index) {
+  is_worker = person == visit.station
+  if @conveyor.now >= @until_ms(person) {
+    @send(person, none)
+    @hand_back(visit)
+  } else if is_worker and @next_visit(visit.station) != visit {
+    @send_on(visit.station)
+  } else if @find_ready_job(person, visit) is some(index) {
     @begin_job(person, visit, index)
-  } else if person == visit.station {
-    @send(person, @next_visit(visit.station, visit.slot + 1))
+  } else if is_worker {
+    @left_cars.push(visit)
+    @send_on(visit.station)
   } else if @has_waiting_job(visit) {
     @people[person].wait(@conveyor)
-    @dues.set(person, never_ms)
+    @dues.set(person, @until_ms(person))
   } else {
     @send(person, none)
+  }
+}
+
+// If this car's worker had left it to the relief worker who has just gone, she has to come back. It
+// can stop the line while she finishes a task on another.
+fn Floor.hand_back(edit self, visit: Visit) {
+  if not @left_cars.has(visit) { return }
+
+  @left_cars.retain(left => left != visit)
+  station = visit.station
+  if @people[station].activity is :working(current, _) {
+    next = @next_visit(station) else panic("she has this car to do")
+    @deadlines.set(station, min(current.deadline, next.deadline))
+  } else {
+    @send_on(station)
   }
 }
 
@@ -258,11 +298,14 @@ fn Floor.open_call(edit self, visit: Visit) {
   @run.calls.push(Call { station: visit.station, slot: visit.slot })
 }
 
-// A relief worker who is still on her way turns back, as there's nothing left for her to take.
+// Whoever is still on her way to the car turns away, as there's nothing left for her to take.
 fn Floor.close_call(edit self, visit: Visit) {
   index = @open_calls.find_where(call => call.visit == visit) else return
   helper = @open_calls.remove(index).helper else return
   if @people[helper].activity is :meeting(_) { @send(helper, none) }
+
+  @left_cars.retain(left => left != visit)
+  if @people[visit.station].activity == :meeting(visit) { @send_on(visit.station) }
 }
 
 fn Floor.answer_calls(edit self) {
@@ -282,7 +325,8 @@ fn Floor.nearest_free_relief(self, visit: Visit) -> Size? {
     if post is some(zone)
         and zone.covers(visit.station)
         and @people[person].activity is :idle
-        and @shift.line.relief[index].knows(visit.station) {
+        and @shift.line.relief[index].knows(visit.station)
+        and not @shift.line.relief[index].has_to_go(@conveyor.now) {
       arrival = @people[person].arrival(visit, @conveyor)
       if arrival < soonest { (nearest, soonest) = (person, arrival) }
     }
@@ -322,6 +366,7 @@ fn Floor.pass_to_next_event(edit self) -> Bool {
 
 // The unfinished car that's holding the line. If there are several, it's the furthest upstream.
 fn Floor.car_at_boundary(self) -> Visit {
-  visits = @people.filter_map(person => person.visit())
+  // A car that has been handed back may have nobody beside it, but its call is still open.
+  visits = @people.filter_map(person => person.visit()) + @open_calls.map(call => call.visit)
   visits.min_by(visit => (visit.deadline, visit.station)) else panic("a car is holding the line")
 }

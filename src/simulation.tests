@@ -1,4 +1,6 @@
-import ./fixtures { ordered_shifts, random_shift, roof, shift_of, tight_shift, uneven_shift }
+import ./fixtures {
+  ordered_shifts, random_shift, roof, shift_of, shifts_with_departures, tight_shift, uneven_shift,
+}
 import ./history { History }
 
 fn run_of(entries: Str, sequence: Str) -> Run {
@@ -204,6 +206,94 @@ test "a worker doesn't come back to a car that she left, and can get help with h
   expect run.log.map(work => (work.person, work.job.slot))
     == [(0, 0), (1, 0), (0, 1), (2, 1), (1, 0), (1, 0), (2, 1), (2, 1)]
   expect run.stops.map(stop => (stop.slot, stop.ms)) == [(0, 9000), (1, 2000)]
+}
+
+test "she begins a task up to the moment before she has to go, and finishes it" {
+  // Ana reaches the third car after 151 s.
+  var shift = shift_of("{roof}\nrelief Ana: walk 1.4 m/s, at Roof", "SSSP")
+  helped = Simulator(shift, 1).run(1, keeps_log: true)
+  shift.line.relief[0].until_ms = 151_001
+  expect Simulator(shift, 1).run(1, keeps_log: true) == helped
+  shift.line.relief[0].until_ms = each(0, 150_000, 150_001, 151_000)
+  expect Simulator(shift, 1).run(1, keeps_log: true) == run_of(roof, "SSSP")
+}
+
+test "a call at the moment that she goes is someone else's, and one just before isn't passed on" {
+  // Only A calls, after a minute. Ana is nearer.
+  stations = two_calls.replace("Two: time 20 s, with sunroof", "Two: time 1 s, with sunroof")
+  entries = "{stations}\nrelief Beto: walk 1.1 m/s, at B, from A\nrelief Ana: walk 1.1 m/s, at A"
+  expect relief_work(run_of("{entries}, until 1 min", "SP")) == [(2, 0, 67_500)]
+  expect relief_work(run_of("{entries}, until 1.001 min", "SP")).is_empty()
+}
+
+// The worker leaves a sunroof to Ana after 10 s. Ana has to go while she does Y, from 2 s to 56 s.
+test "a worker comes back to a car that she left, if the relief worker goes" {
+  entries = """
+    station A: length 6 m, walk 1.1 m/s
+      task X: time 10 s, with sunroof
+      task Y: time 54 s, with sunroof
+      task Z: time 20 s, with sunroof, after Y
+    relief Ana: walk 1.4 m/s, at A, until 0.5 min
+    relief Luz: walk 1 m/s, at A
+    """
+
+  // She's at the start of the station, whether or not a car is coming. The line stops as she walks.
+  run = run_of(entries, each("S", "SPS"))
+  expect run.log[2]
+    == Work { person: 0, station: 0, job: Job { slot: 0, task: 2 }, began: 61_455, ended: 81_455 }
+  expect run.stops[0] == Stop { station: 0, slot: 0, at: 60_000, ms: 21_455 }
+  expect run.calls.count(call => call.slot == 0) == 1
+}
+
+test "she first finishes the task in her hands, and the car that she left stops the line" {
+  // Ana does Y from 4 s to 104 s. The worker is on the second car by then, from 60 s to 130 s.
+  entries = """
+    station A: length 12 m, walk 1.1 m/s
+      task X: time 10 s, with sunroof
+      task Y: time 100 s, with sunroof
+      task Z: time 20 s, with sunroof, after Y
+      task One: time 70 s, without sunroof
+      task Two: time 5 s, without sunroof
+    relief Ana: walk 1.4 m/s, at A, until 0.5 min
+    """
+  run = run_of(entries, "SP")
+  expect run.log.map(work => (work.person, work.job.slot, work.began))
+    == [(0, 0, 0), (1, 0, 4000), (0, 1, 60_000), (0, 0, 135_455), (0, 1, 160_455)]
+  expect run.stops == [Stop { station: 0, slot: 0, at: 120_000, ms: 35_455 }]
+}
+
+test "a worker who has to come back still calls once for any car that carries her too far" (
+  seed: Int,
+) {
+  for shift in shifts_with_departures(seed) {
+    run = Simulator(shift, seed).run(1, keeps_log: true)
+    history = History(shift.line.cycle_ms, run.stops)
+    expect Set.of(run.calls).size == run.calls.size
+    for work in run.log.filter(work => not work.is_relief()) {
+      (station, slot) = (work.station, work.job.slot)
+      margin = shift.line.stations[station].end - shift.line.margin
+      for later in run.log {
+        if later.station != station or later.job.slot != slot or later.began <= work.began {
+          continue
+        }
+
+        if history.place_of(slot, min(later.began, work.ended) - 1) >= margin {
+          expect run.calls.has(Call { station, slot })
+        }
+      }
+    }
+  }
+}
+
+test "until the first relief worker has to go, nothing is different" (seed: Int) {
+  for shift in shifts_with_departures(seed) {
+    first_ms = shift.line.relief.filter_map(relief => relief.until_ms).min() else continue
+    var staying = shift
+    for edit relief in staying.line.relief { relief.until_ms = none }
+    logs = [shift, staying].map(each => Simulator(each, seed).run(1, keeps_log: true).log)
+    expect logs[0].filter(work => work.began < first_ms)
+      == logs[1].filter(work => work.began < first_ms)
+  }
 }
 
 // How long each job took, by its car's id, its station and its task.
