@@ -134,6 +134,12 @@ fn Floor.next_visit(self, station: Size) -> Visit? {
   Visit { station, slot, start: bounds.start, deadline: @conveyor.moved_ms_at(slot, bounds.end) }
 }
 
+// Whether a worker has a car to go back to. The first test is quick, and nearly always settles it.
+fn Floor.has_earlier_car(self, visit: Visit) -> Bool {
+  first = @waiting_jobs(visit.station).first() else return false
+  first.slot < visit.slot and @next_visit(visit.station) is some(next) and next.slot < visit.slot
+}
+
 // Does all that's due at this moment. Workers take their turns from upstream down, which puts their
 // calls in that order, and one whose task ends just at the margin begins the next first.
 fn Floor.act(edit self) {
@@ -177,25 +183,23 @@ fn Floor.send(edit self, person: Size, to: Visit?) {
 }
 
 // Sends a station's worker to her next car.
-fn Floor.send_on(edit self, station: Size) {
-  @margins.set(station, never_ms)
-  @send(station, @next_visit(station))
-}
+fn Floor.send_on(edit self, station: Size) { @send(station, @next_visit(station)) }
 
 // Gives someone who is beside her car the first job that's ready there. If there's none, a worker
 // leaves the rest to the relief worker, who stays while the car has a task for her, or until she
 // has to go. A worker with an earlier car to go back to begins nothing more here.
 fn Floor.pick_job(edit self, person: Size, visit: Visit) {
   is_worker = person == visit.station
-  if @conveyor.now >= @until_ms(person) {
+  if not is_worker and @conveyor.now >= @until_ms(person) {
     @send(person, none)
     @hand_back(visit)
-  } else if is_worker and @next_visit(visit.station) != visit {
+  } else if is_worker and @has_earlier_car(visit) {
+    @margins.set(visit.station, never_ms)
     @send_on(visit.station)
   } else if @find_ready_job(person, visit) is some(index) {
     @begin_job(person, visit, index)
   } else if is_worker {
-    @left_cars.push(visit)
+    if @has_waiting_job(visit) { @left_cars.push(visit) }
     @send_on(visit.station)
   } else if @has_waiting_job(visit) {
     @people[person].wait(@conveyor)
@@ -366,7 +370,12 @@ fn Floor.pass_to_next_event(edit self) -> Bool {
 
 // The unfinished car that's holding the line. If there are several, it's the furthest upstream.
 fn Floor.car_at_boundary(self) -> Visit {
-  // A car that has been handed back may have nobody beside it, but its call is still open.
-  visits = @people.filter_map(person => person.visit()) + @open_calls.map(call => call.visit)
+  var visits = @people.filter_map(person => person.visit())
+
+  // A car that has been handed back may have nobody beside it, but it keeps its answered call.
+  for call in @open_calls {
+    if call.helper is not none { visits.push(call.visit) }
+  }
+
   visits.min_by(visit => (visit.deadline, visit.station)) else panic("a car is holding the line")
 }
