@@ -13,6 +13,7 @@ pub type Violation =
   | task_begun_too_soon
   | not_her_station
   | not_trained
+  | begun_after_she_goes
   | worked_too_fast
   | worked_outside_station
   | no_time_to_walk
@@ -33,6 +34,7 @@ pub fn find_violation(shift: Shift, run: Run) -> Violation? {
 
     if not is_her_station(shift, work) { return :not_her_station }
     if not is_trained(shift, work) { return :not_trained }
+    if is_too_late(shift, work) { return :begun_after_she_goes }
     if is_too_fast(shift, work) { return :worked_too_fast }
 
     station = shift.line.stations[work.station]
@@ -126,6 +128,13 @@ fn is_trained(shift: Shift, work: Work) -> Bool {
 
   relief = work.person - shift.line.stations.size
   relief < 0 or shift.line.relief[relief].knows(work.station)
+}
+
+fn is_too_late(shift: Shift, work: Work) -> Bool {
+  claim result == not rules.begins_before_she_goes(shift, work)
+
+  relief = work.person - shift.line.stations.size
+  relief >= 0 and shift.line.relief[relief].has_to_go(work.began)
 }
 
 fn is_too_fast(shift: Shift, work: Work) -> Bool {

@@ -1,6 +1,7 @@
 import random
 import ./fixtures {
-  cars_csv, ordered_shifts, random_shift, read_shift, roof, shift_of, with_training,
+  cars_csv, ordered_shifts, random_shift, read_shift, roof, shift_of, shifts_with_departures,
+  with_training,
 }
 import ./simulation { Simulator }
 
@@ -18,6 +19,12 @@ test "so does one whose tasks wait for others" (seed: Int) {
 test "so does one whose relief workers only know some stations" (seed: Int) {
   for ordered in ordered_shifts(seed) {
     shift = with_training(ordered, seed)
+    expect find_violation(shift, Simulator(shift, seed).run(1, keeps_log: true)) is none
+  }
+}
+
+test "so does one whose relief workers have to go" (seed: Int) {
+  for shift in shifts_with_departures(seed) {
     expect find_violation(shift, Simulator(shift, seed).run(1, keeps_log: true)) is none
   }
 }
@@ -71,6 +78,15 @@ test "a task that's begun a millisecond before one that it's after has ended is 
   expect find_violation(shift, run) is none
   run.log[run.log.size - 1].move_by(-1)
   expect find_violation(shift, run) == :task_begun_too_soon
+}
+
+test "a task that's begun at the moment that she has to go is caught, and not one just before" {
+  var shift = shift_of("{roof}\nrelief Ana: walk 1.4 m/s, at Roof", "SSS")
+  run = Simulator(shift, 1).run(1, keeps_log: true)
+  shift.line.relief[0].until_ms = run.log[5].began + 1
+  expect find_violation(shift, run) is none
+  shift.line.relief[0].until_ms = run.log[5].began
+  expect find_violation(shift, run) == :begun_after_she_goes
 }
 
 test "a relief worker has to walk from her post, at her own speed" {

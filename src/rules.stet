@@ -103,6 +103,7 @@ pub spec fn starting_place(shift: Shift, person: Int) -> Int {
 pub spec fn is_done_properly(shift: Shift, stops: [Stop], work: Work) -> Bool {
   keeps_to_her_post(shift, work)
     and knows_the_station(shift, work)
+    and begins_before_she_goes(shift, work)
     and takes_long_enough(shift, work)
     and stays_inside_station(shift, stops, work)
 }
@@ -123,6 +124,17 @@ pub spec fn knows_the_station(shift: Shift, work: Work) -> Bool {
 
 pub spec fn knows(relief: Relief, station: Int) -> Bool {
   relief.trained_for.size == 0 or any known in relief.trained_for { known == station }
+}
+
+// A relief worker begins no task at or after her `until`.
+pub spec fn begins_before_she_goes(shift: Shift, work: Work) -> Bool {
+  if work.person < shift.line.stations.size { return true }
+  shift.line.relief.get(work.person - shift.line.stations.size) is some(relief)
+    and is_still_there(relief, work.began)
+}
+
+pub spec fn is_still_there(relief: Relief, now: Int) -> Bool {
+  if relief.until_ms is some(until) { now < until } else { true }
 }
 
 // Nobody works faster than the entered time and variation allow.
@@ -171,6 +183,17 @@ pub proof fn line_only_pauses(stops: [Stop], from: Int, to: Int) {
     prove stopped_by(earlier, to) == stopped_by(earlier, until)
     line_only_pauses(earlier, from, until)
   }
+}
+
+// The harm that `until` is there to prevent: once she's wanted elsewhere, a forecast counts on her
+// for no more than the one task that was already in her hands.
+pub proof fn at_most_one_task_runs_late(shift: Shift, run: Run, relief: Size, until: Int) {
+  require are_kept(shift, run), shift.line.relief.get(relief)?.until_ms == until
+  claim run.log.count(work => {
+    work.person == shift.line.stations.size + relief and work.ended > until
+  }) <= 1
+
+  nobody_does_two_jobs_at_once(shift, run, shift.line.stations.size + relief, until)
 }
 
 // The harm that the walking rule is there to prevent.

@@ -5,6 +5,7 @@ import ./line { conveyor_pace }
 import ./luck { Luck }
 import ./motion { Conveyor }
 import ./person { Person, Visit, never_ms }
+import ./rules
 import ./shift { Job, Shift, jobs }
 
 // If several stations hold the line at once, the stop is put down to the last to let it go.
@@ -323,6 +324,12 @@ fn Floor.answer_calls(edit self) {
 }
 
 fn Floor.nearest_free_relief(self, visit: Visit) -> Size? {
+  // A call is never given to someone at or after her `until`.
+  claim if result is some(person) {
+    @shift.line.relief.get(person - @shift.line.stations.size) is some(relief)
+      and rules.is_still_there(relief, @conveyor.now)
+  }
+
   var nearest: Size? = none, soonest = never_ms
   for index, post in @shift.posts {
     person = @shift.line.stations.size + index
