@@ -47,6 +47,14 @@ test "a later car is swapped if it keeps the relief worker from the one that sto
   expect plan.slots() == [(1, 2)] and plan.planned.stops() == 0
 }
 
+test "a swap goes to the stop that comes after the relief worker has gone" {
+  (until, swaps) = each(("", 0), ("until 5 min", 1))
+  shift = shift_of("{roof}\nrelief Ana: walk 1.4 m/s, at Roof, {until}", "SSSPPPSSSP")
+  plan = Plan(shift, Sampling { seed: 1, runs: 1 }, SwapLimits { count: 3, reach: 1 })
+  expect plan.order.swaps.size == swaps and plan.planned.stops() == 0
+  expect plan.slots().all(((first, _)) => first >= 5)
+}
+
 test "a short shift with no variation gets the best swap that there is" (seed: Int) {
   shift = contested_shift(seed)
   sampling = Sampling { seed, runs: 1 }

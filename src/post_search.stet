@@ -92,7 +92,7 @@ fn search(entered: Forecast, needs: [Need]) -> Forecast {
   claim identical(result, entered) or result.stopped_ms() < entered.stopped_ms()
 
   adjusted = move_in_turn(entered, needs)
-  if entered.shift.posts.size == 1 or adjusted.stopped_ms() == 0 { return adjusted }
+  if present(entered.shift.line).size <= 1 or adjusted.stopped_ms() == 0 { return adjusted }
 
   // Some gains take two moves at once, as when two people who cover the whole line should each take
   // half. So the search also starts afresh, with the line divided among them.
@@ -196,7 +196,7 @@ fn with_line_divided(shift: Shift, needs: [Need]) -> Shift {
   claim new_posts_suit(result, shift)
 
   people = shift.line.relief
-  var divided = shift, rest = copy needs, free = List.filled_by(people.size, relief => Size(relief))
+  var divided = shift, rest = copy needs, free = present(shift.line)
   loop {
     rest.retain(need => free.any(relief => people[relief].knows(need.station)))
     stretch = rest[..fair_share(rest, free.size)]
@@ -219,6 +219,13 @@ fn with_line_divided(shift: Shift, needs: [Need]) -> Shift {
   }
 
   divided
+}
+
+// The relief workers who aren't absent for the whole shift.
+fn present(line: Line) -> List<Size> {
+  List
+    .filled_by(line.relief.size, relief => Size(relief))
+    .filter(relief => not line.relief[relief].has_to_go(0))
 }
 
 fn known_to(relief: Relief, needs: [Need]) -> List<Need> {

@@ -99,6 +99,30 @@ test "the line is divided by its calls, with a station for everyone while they l
   expect with_line_divided(shift, needs[..1]).posts.map(post => post?.at) == [1, none]
 }
 
+test "someone who is absent gets no stretch" {
+  shift = shift_of("{roof}\n{ana}, until 0 min\nrelief Beto: walk 1 m/s, until 9 min", "P")
+  needs = [(1, 2), (2, 5), (4, 3)].map(((station, calls)) => Need { station, calls })
+  expect with_line_divided(shift, needs).posts == [none, Post { at: 2, first: 1, last: 4 }]
+}
+
+test "someone who is absent isn't moved, and makes no difference to the others' posts" (seed: Int) {
+  sampling = Sampling { seed, runs: 1 }
+  var shift = contested_shift(seed)
+  without_her = improve_posts(Forecast(shift, sampling)).shift.posts
+  shift.line.relief.insert(0, Relief { name: "Ana", pace: 90_000, until_ms: 0 })
+  shift.posts.insert(0, each(none, some(Post { at: 0, first: 0, last: 1 })))
+  expect improve_posts(Forecast(shift, sampling)).shift.posts == shift.posts[..1] + without_her
+}
+
+test "she's posted for the stops that come before she goes" {
+  // Glass loses more, but only once the cars have come through Far.
+  glass = roof.replace("Roof", "Glass").replace("30 s", "35 s")
+  slow = "relief Ana: walk 0.11 m/s"
+  expect posts_for([roof, far, glass, slow]) == ["at Glass"]
+  expect posts_for([roof, far, glass, "{slow}, until 10 min"]) == ["at Roof"]
+  expect posts_for([roof, far, glass, "{slow}, until 1 min"]) == ["no post"]
+}
+
 test "a stretch's stations that she doesn't know go to someone else, or to nobody" {
   stations = ["A", "B", "C", "D", "E"].map(name => overrun(name, "1")).join("\n")
   relief = "{ana}, knows A, knows C\nrelief Beto: walk 1 m/s, knows B, knows D"
