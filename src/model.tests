@@ -1,8 +1,8 @@
 // A slow model of a run, which moves every car and person a millisecond at a time. It shares only
 // the shift and the drawn task times with the simulation.
 import ./fixtures {
-  deserted_shift, ordered_shifts, random_shift, roof, shift_of, shifts_with_departures, tight_shift,
-  uneven_shift, with_training,
+  cars_csv, deserted_shift, ordered_shifts, random_shift, read_shift, roof, shift_of,
+  shifts_with_departures, tight_shift, uneven_shift, with_training,
 }
 import ./history { History }
 import ./luck { Luck }
@@ -294,6 +294,26 @@ test "so do those in which a task outlasts a stop, and then ends just at the mar
   place = History(shift.line.cycle_ms, run.stops).place_of(work.job.slot, work.ended)
   shift.line.margin = shift.line.stations[work.station].end - place
   expect Simulator(shift, seed).run(1, keeps_log: true) == modeled_run(shift, seed)
+}
+
+test "a worker doesn't call for a car that reaches the margin while she's away from it" {
+  // If One runs long, the first car's stop holds the second just short of the margin. She then goes
+  // back to the first, and the second passes the margin as she returns to it.
+  text = """
+    line: cycle 1 s, spacing 1 m, variation 60%, margin 0.95 m
+    options: sunroof
+    station A: length 2 m, walk 2 m/s
+      task X: time 0.3 s, with sunroof
+      task Y: time 1.2 s, with sunroof
+      task Z: time 0.6 s, with sunroof, after Y
+      task One: time 0.9 s, without sunroof
+      task Two: time 0.1 s, without sunroof
+    relief Ana: walk 9 m/s, at A, until 0.01 min
+    """
+  shift = read_shift(text, cars_csv("SP"))
+  for seed in 0..30 {
+    expect Simulator(shift, seed).run(1, keeps_log: true) == modeled_run(shift, seed)
+  }
 }
 
 test "random shifts often have stops and relief work" {

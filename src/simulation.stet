@@ -376,13 +376,9 @@ fn Floor.pass_to_next_event(edit self) -> Bool {
 }
 
 // The unfinished car that's holding the line. If there are several, it's the furthest upstream.
+// One that has been handed back is missed until its worker sets off for it, but only the last
+// answer in a stop is kept.
 fn Floor.car_at_boundary(self) -> Visit {
-  var visits = @people.filter_map(person => person.visit())
-
-  // A car that has been handed back may have nobody beside it, but it keeps its answered call.
-  for call in @open_calls {
-    if call.helper is not none { visits.push(call.visit) }
-  }
-
+  visits = @people.filter_map(person => person.visit())
   visits.min_by(visit => (visit.deadline, visit.station)) else panic("a car is holding the line")
 }

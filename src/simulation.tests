@@ -262,6 +262,22 @@ test "she first finishes the task in her hands, and the car that she left stops 
   expect run.stops == [Stop { station: 0, slot: 0, at: 120_000, ms: 35_455 }]
 }
 
+test "a second car that's handed back doesn't let the first run past the end" {
+  // Ana goes after 108 s, and Luz after 171 s, when the worker is on the first car's last task.
+  entries = """
+    station A: length 18 m, walk 1.1 m/s
+      task X: time 10 s
+      task Y: time 102 s
+      task Z: time 80 s, after Y
+    relief Ana: walk 1.4 m/s, at A, until 1.5 min
+    relief Luz: walk 0.9 m/s, at A, until 1.5 min
+    """
+  run = run_of(entries, "PP")
+  expect run.log.map(work => (work.person, work.job.slot))
+    == [(0, 0), (1, 0), (0, 1), (2, 1), (0, 0), (0, 1)]
+  expect run.stops[0] == Stop { station: 0, slot: 0, at: 180_000, ms: run.log[4].ended - 180_000 }
+}
+
 test "a worker who has to come back still calls once for any car that carries her too far" (
   seed: Int,
 ) {
