@@ -81,7 +81,7 @@ a second, 480 cars on 24 stations 15 seconds, and 600 cars on 40 stations a minu
 Lupita knows Wiring, Roof, Glass and Seats, so she only works at those, and Cockpit is just where she
 stands. The lines under the posts show where to train someone. They name each station that no relief
 worker knows, and that still loses a second or more with the plan's posts and swaps. A post is printed
-without `knows`, so keep those when you copy it.
+without `knows` or `until`, so keep those when you copy it.
 
 ## Why does it stop there?
 ```
@@ -124,7 +124,7 @@ station Seats: length 8 m, walk 1.2 m/s
   task Fit the leather bench: time 36 s, with leather
 
 relief Lupita: walk 1.4 m/s, at Seats, from Roof, to Seats
-relief Mateo: walk 1.3 m/s, knows Seats
+relief Mateo: walk 1.3 m/s, knows Seats, until 150 min
 ```
 | Entry | Meaning |
 |-|-|
@@ -132,7 +132,7 @@ relief Mateo: walk 1.3 m/s, knows Seats
 | `options` | Every option that a task or a car may name, so that a misspelling is caught. |
 | `station` | One worker, and the stretch that she works in. List them in order. Enter a gap as a station with no tasks. |
 | `task` | Work for one person, at the station above it. It's for cars that have every `with` and no `without`. A relief worker only takes whole tasks, so list separately what two people could do side by side. Each `after` names a task that it waits for, which has to be listed above it at the same station. |
-| `relief` | She stands `at` a station, and answers calls `from` one `to` another, or else only at her own. Without `at`, she answers none, and `plan` looks for a post for her. Each `knows` names a station that she's trained for. With none, she knows them all. |
+| `relief` | She stands `at` a station, and answers calls `from` one `to` another, or else only at her own. Without `at`, she answers none, and `plan` looks for a post for her. Each `knows` names a station that she's trained for. With none, she knows them all. The optional `until` is the time that she has to go. |
 
 **Order.** A task is ready on a car once every task that it's `after` has ended there, whoever did it.
 If the car doesn't get one of those, the task waits for whatever that one is after. Whoever needs a
@@ -146,6 +146,18 @@ ready:
 **Training.** A relief worker only answers a call where her post covers and she `knows` the station.
 She may stand at one that she doesn't know, or walk through it. A post that covers no station that she
 knows is refused.
+
+**Having to go.** `until` is a time into the shift, with line stops included, as in "When". It's from
+0 to 1440 `min`, with at most three decimals, and `until 0 min` is someone who's absent today.
+Forecasts, traces, posts and swaps all allow for it.
+- Before that time she works as usual, and will begin a task that's going to run past it.
+- From that very moment on, she answers no call and begins no task. She finishes a task that's in her
+  hands, which counts in "Tasks" and "Working", but gives up a car that she's walking to or waiting
+  beside.
+- A call that she had answered isn't passed to anyone else, and the station's worker does what's left.
+  If the worker had left that car to her, she walks back to it once the relief worker has gone and her
+  own hands are free. Calls that nobody has answered go to the other relief workers.
+- For the lines on where to train someone, she still knows her stations.
 
 Names ignore case, and giving an `after` or a `knows` twice is harmless.
 
@@ -181,6 +193,7 @@ K102,,
   does it. That time is within the variation that you entered.
 - A forecast's time lost comes from the seed's runs 1 to `--runs`, and `trace --run N` is drawn from
   run N. The options that a trace picks to show are enough to tell which tasks a car gets there.
+- The step that picks who answers a call never picks someone at or after her `until`.
 - The time worked out for meeting a car is the first millisecond at which someone could have walked
   to it.
 - Converting a length or a walking speed to the simulation's units rounds it down, by less than a
@@ -196,6 +209,7 @@ K102,,
   shift and from each task to the next.
 - A station's worker works only there, and a relief worker only where her post covers and she knows
   the station.
+- A relief worker begins no task at or after her `until`, so at most one of hers ends after it.
 
 It's proved that a run which passes the audit keeps these rules, as src/rules.stet states them, and
 that no forecast or trace is made from a run that breaks one. It isn't proved that the simulation
@@ -206,12 +220,12 @@ runs aren't audited, and none of their figures are printed.
 
 **Only tested:**
 - Reading the files, including that no car is lost, which cars are locked, and what each `after` and
-  `knows` names.
+  `knows` names, and the time in an `until`.
 - That simulated runs pass the audit, and that trials behave as reported runs do.
 - When workers call, who answers, that she only sets off once she's called, who takes which ready task,
-  who waits or leaves, and that the line stops no longer than it has to. Whole runs are compared with a
-  separate model that moves everyone a millisecond at a time. Another test checks that nobody passes
-  her margin with a task not begun, unless she calls.
+  who waits, leaves, gives up a car or comes back to one, and that the line stops no longer than it
+  has to. Whole runs are compared with a separate model that moves everyone a millisecond at a time.
+  Another test checks that nobody passes her margin with a task not begun, unless she calls.
 - A forecast's other totals, and the printed reports, including where to train someone. One script
   compares this page's examples with the program. Another follows a printed plan by hand, and checks
   that it gets the promised forecast.

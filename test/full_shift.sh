@@ -29,7 +29,7 @@ awk -v cars="${CARS:-480}" 'BEGIN {
 
 cat > relief.txt <<END
 relief R1: walk 1.4 m/s, knows S13, knows S14, knows S17, knows S19, knows S20, knows S22
-relief R2: walk 1.4 m/s, knows S1, knows S2, knows S5, knows S8, knows S11
+relief R2: walk 1.4 m/s, knows S1, knows S2, knows S5, knows S8, knows S11, until 150 min
 relief R3: walk 1.4 m/s
 END
 cat stations.txt relief.txt > line.txt
