@@ -182,22 +182,27 @@ K102,,
   that of the shift as entered. That's about the simulated runs, and not a promise for a real shift.
 - Posts only change if that saves at least a second a shift, before any swaps. For each relief worker
   whose post changes, putting her alone back at her entered post would lose at least a second more.
-- A new post covers a station that she knows, and any end of it where she doesn't stand is a station
-  that she knows. Those ends are what's printed as `from` and `to`.
+- A relief worker's new post covers a station that she knows. If it has a `from` or a `to`, she knows
+  that station.
 - Each swap is between cars with different tasks, and saves at least a second a shift. Those savings
   add up to what the plan gains on top of its posts.
-- The step that adds a swap first tests that its gain is more than chance. That test's arithmetic is
-  only tested, and it says little with few runs, and nothing with one. The trials that pick changes
-  never use the number of a reported run.
+- A swap is only suggested if it passes a check that its saving is more than chance. The check's
+  arithmetic is only tested. It says little with few runs, and nothing with one. Posts get no such
+  check.
+- The trial runs that shortlist posts and swaps are never the reported runs. The reported runs do
+  decide which of those changes are kept, so with few runs a plan's savings can be too hopeful.
 - In a reported run, a task takes as long on a car wherever that car is in the sequence, and whoever
   does it. That time is within the variation that you entered.
 - A forecast's time lost comes from the seed's runs 1 to `--runs`, and `trace --run N` is drawn from
   run N. The options that a trace picks to show are enough to tell which tasks a car gets there.
 - The step that picks who answers a call never picks someone at or after her `until`.
 - The time worked out for meeting a car is the first millisecond at which someone could have walked
-  to it.
-- Converting a length or a walking speed to the simulation's units rounds it down, by less than a
-  millisecond of the conveyor's travel or a thousandth of its speed.
+  to it, if the line neither stops nor starts meanwhile.
+- Lengths and walking speeds are never rounded up. A length loses less than the conveyor covers in a
+  millisecond, and a walking speed less than a thousandth of the conveyor's speed.
+
+None of this says that a plan finds a saving that's there to be had. Even when it reports that no post
+or swap was found, a good one may exist.
 
 **Checked at run time,** by an audit of each run in a forecast, a plan's figures or a trace:
 - Every car gets each task that it requires exactly once, and no other task.
