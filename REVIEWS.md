@@ -72,3 +72,86 @@ These follow README.md and NOTES.md, but could mislead a supervisor.
    tasks of 40 and 35 s, B of 40 and 34 s, and the relief worker knows neither. The plan names only A,
    as losing 34 min 00 s, since a shared stop is put down to the last to finish. Training her for A and
    posting her there saves 1 min 40 s, and B then loses the other 32 min 20 s. Should B be named too?
+
+## 2027-01-08, second review, at 176e4fd
+Two more bugs were found, in the choice of posts and in "Pattern". The code hasn't changed since the
+review above, so its bug and its questions still stand.
+
+### What was tried
+- 1,500 random shifts through all three commands. With no `until`, the output was that of the program
+  at 5e1b1e6, before there was such a word. `until 1440 min` changed nothing, and nor did adding
+  someone with `until 0 min`. Each station's calls, help and stops in a trace matched a one-run forecast.
+- One relief worker's post against every possible post, on 300 lines of 6 to 10 stations. The worst
+  plan was 10 s off the best. On 120 lines with two or three who have `knows` and `until`, five
+  different starts gave plans within 3 s of each other.
+- About 700 lines with two overloaded stations and others that call but keep up. This found the first bug.
+- The first swap against every permitted one, on 600 short shifts with 10 to 40% variation. The worst
+  was 3 s off the best. On the example, `--reach 240` took 22 s and `--swaps 100` took 4 s.
+- Options that are alternatives, so that every car has one of them. This found the second bug.
+- Names that look like the files' own words, files read through a pipe or a link, files given in the
+  wrong order, and the ends of `--seed`. Each was read rightly or refused.
+
+### Bug: a plan loses 12 minutes a shift by covering a station that never stops the line
+line.txt:
+```
+line: cycle 60 s, spacing 6 m, variation 10%, margin 1 m
+station Glass: length 6 m, walk 1 m/s
+task Front: time 26 s
+task Rear: time 26 s
+station Left: length 6 m, walk 1 m/s
+task Hang: time 45 s
+task Wire: time 20 s
+station Right: length 6 m, walk 1 m/s
+task Hang: time 45 s
+task Wire: time 20 s
+relief L: walk 1.4 m/s
+```
+Left and Right each have 65 s of work in a 60 s cycle. Glass calls on every car, as it finishes within
+the margin, but it never stops the line. cars.csv has 120 cars with no options.
+```
+awk 'BEGIN { print "car,options,locked"; for (i = 1; i <= 120; i++) print "K" i ",," }' > cars.csv
+keepup plan line.txt cars.csv
+```
+**Right answer:** `at Left, to Right`, the two stations that need her. With that post entered,
+`forecast` says "The line didn't stop in any run". The plan finds it if she's given
+`knows Left, knows Right`, so it does 12 minutes worse for someone who knows more.
+
+**What it did:** it posted her `at Glass, to Right`, which leaves 94.4 stops and 12 min 31 s, out of
+21 min 20 s. She then helps Glass on every car, and Right on fewer than half. Seeds 1 to 5 all do this,
+as does `--runs 1000`. So does entering her at any one of the three stations, or giving Right tasks of
+44 and 22 s. With the plan's post entered, it says "No new posts were found that save 1.0 s or more".
+
+README.md does say that a better plan may exist. But one person on three stations has only ten possible
+posts, and where she should stand is the question that SPEC.md asks. A supervisor would conclude that
+the line needs a second relief worker.
+
+### Bug: three sunroofs in a row are blamed on the cloth bench, which is the quicker one
+line.txt:
+```
+line: cycle 60 s, spacing 6 m, variation 10%
+options: sunroof, cloth, leather
+station Trim: length 9 m, walk 1 m/s
+task Headliner: time 15 s
+task Cloth bench: time 28 s, with cloth
+task Leather bench: time 32 s, with leather
+task Sunroof: time 26 s, with sunroof
+```
+cars.csv has 40 cars. K3, K13, K23 and K33 have cloth, and the rest have leather. K21, K22 and K23 have
+sunroofs.
+```
+awk 'BEGIN { print "car,options,locked"; for (i = 1; i <= 40; i++)
+  print "K" i "," (i % 10 == 3 ? "cloth" : "leather") (i >= 21 && i <= 23 ? " sunroof" : "") "," }' > cars.csv
+keepup forecast line.txt cars.csv
+```
+**Right answer:** "sunroof, 3 in a row" for K23's stop. README.md says that "Pattern" names the option
+that puts the car's work "furthest above the shift's average". The average car has 48.6 s of work. One
+with cloth and no sunroof has 43 s, so cloth puts it below that, and K23 has 69 s because of its
+sunroof. K23 doesn't stop the line without the sunroof, and with leather its stop grows to 17.7 s.
+
+**What it did:** it blamed the shift's costliest stop on "cloth". So does a plan's list of the stops that
+remain, with `--swaps 0`. The figures are right, but a supervisor is sent after the wrong option.
+```
+When  Station  Slot  Car  Chance   Lasts  Pattern
+0h22  Trim       22  K22     63%   2.5 s  sunroof, 2 in a row
+0h23  Trim       23  K23    100%  13.9 s  cloth
+```
