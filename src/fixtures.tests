@@ -29,6 +29,13 @@ pub fn cars_csv(sequence: Str) -> Text {
   text
 }
 
+// Unlocked cars from K1 up, given the options for each number.
+pub fn numbered_cars(count: Size, options: fn(Int) -> Text) -> Text {
+  var text = "car,options,locked\n"
+  for number in 1..=count { text.add("K{number},{options(number)},\n") }
+  text
+}
+
 // A sunroof takes 70 s and the walk back 5 s, so each one carries the worker 15 s downstream. A car
 // is in the station for 90 s, so the third in a row stops the line for 10 s.
 pub const roof = """

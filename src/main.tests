@@ -1,6 +1,6 @@
 // These tests run the real main on a simulated machine.
 import server/scenarios { CommandResult, read_file_bytes, run_command, write_file }
-import ./fixtures { cars_csv, roof, shift_of }
+import ./fixtures { cars_csv, numbered_cars, roof, shift_of }
 import ./wording
 
 const line_text = """
@@ -897,4 +897,100 @@ test "someone who is absent still knows her stations" with scenarios {
     expect training_advice(entries, "sssp")
       == ["No relief worker knows Roof, which loses 10.0 s a shift."]
   })
+}
+
+fn expect_report(command: Str, line: Str, sequence: Str, report: Str) {
+  with_files(() => {
+    write_file("line.txt", line)
+    write_file("cars.csv", sequence)
+    expect run_command("{command} line.txt cars.csv") == printed(report)
+  })
+}
+
+test "her post leaves out a station that calls, but never stops the line" with scenarios {
+  line = """
+    line: cycle 60 s, spacing 6 m, variation 0%, margin 1 m
+    station Glass: length 6 m, walk 1 m/s
+      task Front: time 26 s
+      task Rear: time 26 s
+    station Left: length 6 m, walk 1 m/s
+      task Hang: time 44 s
+      task Wire: time 24 s
+    station Right: length 6 m, walk 1 m/s
+      task Hang: time 44 s
+      task Wire: time 24 s
+    relief Ana: walk 1.4 m/s
+    """
+  expected = """
+    12 cars, one every 60.0 s. Figures are for one shift, averaged over 100 runs with seed 1.
+
+                    Stops   Time lost  9 in 10 within
+    As entered       13.0  2 min 42 s      2 min 42 s
+    With the posts    2.0       0.8 s           0.8 s
+
+    Post the relief workers like this
+    Relief  Post               Tasks     Working
+    Ana     at Left, to Right   24.0  9 min 36 s
+
+    No permitted swap was found that saves 1.0 s or more.
+
+    Costliest stops that remain
+    When  Station  Slot  Car  Chance  Lasts  Pattern
+    0h12  Right      10  K10    100%  0.2 s  -
+    0h13  Right      11  K11    100%  0.6 s  -
+    """
+  sequence = numbered_cars(12, _ => "")
+  expect_report("plan", line, sequence, expected)
+}
+
+test "she's posted for the two overloaded stations of eight" with scenarios {
+  line = """
+    line: cycle 60 s, spacing 6 m, variation 0%, margin 1 m
+    station Wiring: length 6 m, walk 1 m/s
+      task Fit: time 40 s
+    station Roof: length 6 m, walk 1 m/s
+      task Fit: time 40 s
+    station Cockpit: length 6 m, walk 1 m/s
+      task Fit: time 40 s
+    station Carpet: length 6 m, walk 1 m/s
+      task Front: time 26 s
+      task Rear: time 26 s
+    station Seats: length 6 m, walk 1 m/s
+      task Front: time 26 s
+      task Rear: time 26 s
+    station Glass: length 6 m, walk 1 m/s
+      task Front: time 26 s
+      task Rear: time 26 s
+    station Left: length 6 m, walk 1 m/s
+      task Hang: time 40 s
+      task Wire: time 25 s
+    station Right: length 6 m, walk 1 m/s
+      task Hang: time 40 s
+      task Wire: time 25 s
+    relief Ana: walk 1.4 m/s
+    """
+  expected = """
+    12 cars, one every 60.0 s. Figures are for one shift, averaged over 100 runs with seed 1.
+
+                    Stops   Time lost  9 in 10 within
+    As entered       13.0  2 min 06 s      2 min 06 s
+    With the posts    6.0      14.1 s          14.1 s
+
+    Post the relief workers like this
+    Relief  Post               Tasks     Working
+    Ana     at Left, to Right   22.0  9 min 10 s
+
+    No permitted swap was found that saves 1.0 s or more.
+
+    Costliest stops that remain
+    When  Station  Slot  Car  Chance  Lasts  Pattern
+    0h10  Right       3  K3     100%  1.8 s  -
+    0h11  Right       4  K4     100%  2.6 s  -
+    0h12  Right       5  K5     100%  2.4 s  -
+    0h16  Right       9  K9     100%  2.2 s  -
+    0h17  Right      10  K10    100%  2.6 s  -
+    0h18  Right      11  K11    100%  2.4 s  -
+    """
+  sequence = numbered_cars(12, _ => "")
+  expect_report("plan", line, sequence, expected)
 }
