@@ -94,6 +94,28 @@ pub fn contested_shift(seed: Int) -> Shift {
   shift_of(entries, sequence)
 }
 
+// A short shift with no variation and one relief worker. Up to four of its stations are overloaded,
+// and many of the others call on every car but keep up.
+pub fn lopsided_shift(seed: Int, station_count: Int) -> Shift {
+  var rng = random.new(seed)
+  var line = "line: cycle 60 s, spacing 6 m, variation 0%, margin 1 m\noptions: sunroof\n"
+
+  first = rng.below(station_count - 1)
+  overloaded = [first, first + 1, rng.below(3 * station_count), rng.below(3 * station_count)]
+  for station in 0..station_count {
+    line.add("station S{station}: length 6 m, walk 1 m/s\n")
+    if overloaded.has(station) {
+      line.add("task Hang: time {rng.between(44, 45)} s\ntask Wire: time 20 s\n")
+      line.add("task Seal: time 1 s, with sunroof\n")
+    } else if rng.chance(0.7) {
+      line.add("task Front: time 26 s\ntask Rear: time 26 s\n")
+    }
+  }
+
+  post = if rng.chance(0.5) { "at S{rng.below(station_count)}" } else { "" }
+  read_shift("{line}relief R0: walk 1.4 m/s, {post}", cars_csv("PSPPSSPP"))
+}
+
 // A short shift whose stations hold anything from a third of a car to seven cars.
 pub fn uneven_shift(seed: Int) -> Shift {
   var rng = random.new(seed)
