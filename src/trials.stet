@@ -10,9 +10,11 @@ const semifinal_runs = 12
 const full_runs = 40
 const finalist_count = 4
 
+// With no variation, every run would be the same, so there's only one.
 pub fn runs(shift: Shift, seed: Int, count: Size = full_runs) -> List<Run> {
   simulator = Simulator(shift, seed)
-  parallel.filled_by(count, index => trial_run(simulator, index))
+  distinct = if shift.line.variation == 0 { 1 } else { count }
+  parallel.filled_by(distinct, index => trial_run(simulator, index))
 }
 
 fn trial_run(simulator: Simulator, index: Size) -> Run {

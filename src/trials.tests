@@ -1,4 +1,4 @@
-import ./fixtures { roof, shift_of }
+import ./fixtures { roof, shift_of, shifts_with_departures }
 
 test "trial runs differ from each other, from another seed's and from any that can be reported" {
   shift = shift_of(roof, "SSSSSSSS", variation: 20)
@@ -7,6 +7,16 @@ test "trial runs differ from each other, from another seed's and from any that c
 
   simulator = Simulator(shift, 1)
   for number in 1..=1000 { expect not trials.has(simulator.run(number).stops) }
+}
+
+test "with no variation, one trial run stands for every reported run" (seed: Int) {
+  number = each(1, 1000)
+  for drawn in shifts_with_departures(seed) {
+    var shift = copy drawn
+    shift.line.variation = 0
+    reported = Simulator(shift, seed).run(number, keeps_log: true)
+    expect runs(shift, seed).map(run => run.stops) == [reported.stops]
+  }
 }
 
 fn sunroofs(count: Int) -> Shift { shift_of(roof, "S".repeat(count)) }
