@@ -24,7 +24,10 @@
     through others, has ended.
 12. No forecast or plan has a relief worker working at a station that she doesn't know.
 13. No relief worker is sent to a car, or begins a task, at or after her `until`.
-14. A file with no `until` gets the answers that it got before there was such a word.
+14. A file with no `until` gets the figures in a forecast or a trace that it got before there was
+    such a word.
+15. With no variation, one relief worker and up to eight stations, no other post would save a further
+    second a shift, before swaps.
 
 ## Other rules
 - A shift starts with an empty line, as its first car enters the first station, and lasts until all

@@ -8,6 +8,9 @@ import ./trials
 // Posts are chosen for one person at a time, so later rounds let each adapt to the others.
 const rounds = 3
 
+// Every post among this many stations is tried, so a line that has no more gets the best there is.
+const stations_tried_in_full = 8
+
 pub fn improve_posts(entered: Forecast) -> Forecast {
   // Nothing changes but the posts, and the line loses no more time for it.
   claim result.shift.line == entered.shift.line and result.shift.cars == entered.shift.cars
@@ -104,14 +107,13 @@ fn search(entered: Forecast, needs: [Need]) -> Forecast {
 fn move_in_turn(start: Forecast, needs: [Need], allows_small_moves: Bool = true) -> Forecast {
   claim differs_only_in_posts(result, start) and new_posts_suit(result.shift, start.shift)
 
-  callers = needs.map(need => need.station)
   relief_count = start.shift.posts.size
   var best = start, settled = 0
   for turn in 0..rounds * relief_count {
     if settled == relief_count or best.stopped_ms() == 0 { break }
 
     relief = turn % relief_count
-    post = find_post(best.shift, relief, best.sampling.seed, callers)
+    post = find_post(best.shift, relief, best.sampling.seed, needs)
     settled += 1
     if post == best.shift.posts[relief] { continue }
 
@@ -134,13 +136,28 @@ fn with_post(shift: Shift, relief: Size, post: Post?) -> Shift {
   changed
 }
 
-// Tries her at each station that calls, and then adjusts the best post for as long as that helps.
-fn find_post(shift: Shift, relief: Size, seed: Int, callers: [Size]) -> Post? {
+// Tries her at each station that calls, and adjusts the best post. That can end at a post from
+// which only a leap gains anything, so every post among the neediest stations is tried against it.
+fn find_post(shift: Shift, relief: Size, seed: Int, needs: [Need]) -> Post? {
   claim result == shift.posts[relief] or suits(shift.line, relief, result)
 
+  callers = needs.map(need => need.station)
   known = callers.filter(station => shift.line.relief[relief].knows(station))
-  var post =
-    better_post(shift, relief, seed, starting_posts(callers, known)) else shift.posts[relief]
+  start = better_post(shift, relief, seed, starting_posts(callers, known)) else shift.posts[relief]
+  post = adjusted_post(with_post(shift, relief, start), relief, seed, known)
+
+  posted = with_post(shift, relief, post)
+  leaps = suitable_posts(shift.line, relief, posts_among(neediest_stations(shift, relief, needs)))
+  likely = trials.shortlist(posted, seed, leaps, leap => with_post(shift, relief, leap))
+  leap = better_post(posted, relief, seed, likely) else return post
+  adjusted_post(with_post(shift, relief, leap), relief, seed, known)
+}
+
+// Adjusts her post for as long as that helps.
+fn adjusted_post(shift: Shift, relief: Size, seed: Int, known: [Size]) -> Post? {
+  claim result == shift.posts[relief] or suits(shift.line, relief, result)
+
+  var post = shift.posts[relief]
   while post is some(current) {
     nearby = adjustments(current, known)
     post = better_post(with_post(shift, relief, current), relief, seed, nearby) else break
@@ -152,16 +169,23 @@ fn find_post(shift: Shift, relief: Size, seed: Int, callers: [Size]) -> Post? {
 fn better_post(shift: Shift, relief: Size, seed: Int, posts: [Post]) -> Post? {
   claim result is none or suits(shift.line, relief, result)
 
+  suitable = suitable_posts(shift.line, relief, posts)
+  trials.improvements(shift, seed, suitable, post => with_post(shift, relief, post)).first()
+}
+
+// They're narrowest first, so that of posts that do equally well, the one that covers the fewest
+// stations wins.
+fn suitable_posts(line: Line, relief: Size, posts: [Post]) -> List<Post> {
+  claim every post in result { suits(line, relief, post) }
+
   var suitable = List<Post>()
   for post in posts {
-    invariant every kept in suitable { suits(shift.line, relief, kept) }
+    invariant every kept in suitable { suits(line, relief, kept) }
 
-    suitable.push_unique(trimmed(post, shift.line.relief[relief]) else continue)
+    suitable.push_unique(trimmed(post, line.relief[relief]) else continue)
   }
 
-  // Of posts that do equally well, the one that covers the fewest stations wins.
-  narrowest_first = suitable.sorted_by(post => post.last - post.first)
-  trials.improvements(shift, seed, narrowest_first, post => with_post(shift, relief, post)).first()
+  suitable.sorted_by(post => post.last - post.first)
 }
 
 // Leaves off the stations at either end that she doesn't know, as far as the one where she stands.
@@ -174,7 +198,8 @@ fn trimmed(post: Post, relief: Relief) -> Post? {
   Post { at: post.at, first, last }
 }
 
-data Need { station: Size, calls: Int }
+// What a station does by itself with no help, over all of the trial runs.
+data Need { station: Size, calls: Int, stopped_ms: Int = 0 }
 
 // Returns the stations that call for help. Each is tried by itself, since one station's stops let
 // the others catch up, and so hide their need.
@@ -184,7 +209,8 @@ fn station_needs(shift: Shift, seed: Int) -> List<Need> {
     line = Line { ..shift.line, stations: [station], relief: [] }
     runs = trials.runs(Shift { line, cars: copy shift.cars, posts: [] }, seed)
     calls = runs.sum(run => run.calls.size)
-    if calls > 0 { needs.push(Need { station: index, calls }) }
+    stopped_ms = runs.sum(run => run.stopped_ms())
+    if calls > 0 { needs.push(Need { station: index, calls, stopped_ms }) }
   }
 
   needs
@@ -267,4 +293,26 @@ fn adjustments(post: Post, callers: [Size]) -> List<Post> {
   }
 
   posts.filter(other => other != post)
+}
+
+// The stations that she knows and that would lose the most without help, and then any others.
+fn neediest_stations(shift: Shift, relief: Size, needs: [Need]) -> List<Size> {
+  hers = known_to(shift.line.relief[relief], needs).sorted_by(need => -need.stopped_ms)
+  var stations = Set.of(hers.map(need => need.station))
+  for station in 0..shift.line.stations.size { stations.add(station) }
+  stations.keys().first_items(stations_tried_in_full).sorted()
+}
+
+// Every post whose `at`, `from` and `to` are all among these stations.
+fn posts_among(stations: [Size]) -> List<Post> {
+  var posts = List<Post>()
+  for at in stations {
+    for first in stations {
+      for last in stations {
+        if first <= at <= last { posts.push(Post { at, first, last }) }
+      }
+    }
+  }
+
+  posts
 }

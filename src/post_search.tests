@@ -229,24 +229,23 @@ test "on a longer line, no post among the overloaded stations saves her a second
   expect saving_left_ms(shift, overloaded) < 1000
 }
 
-test "with variation too, each pair of overloaded stations gets someone to itself" {
+test "with variation too, the posts do as well as one person to each overloaded pair" {
   keeps_up = "task Front: time 26 s\ntask Rear: time 26 s"
   overloaded = "task Hang: time 45 s\ntask Wire: time 20 s"
-  (kinds, expected) = each(
-    ("KOO", "at S1, to S2"),
-    ("KKKKKKKKKOOK", "at S9, to S10"),
-    ("KOOKKKKOOK", "at S1, to S2; at S7, to S8"),
-  )
+  kinds = each("KOO", "KKKKKKKKKOOK", "KKKKKKKKKKOO", "KOOKKKKOOK")
 
-  var line = "line: cycle 60 s, spacing 6 m, variation 10%, margin 1 m\n"
+  var line = "line: cycle 60 s, spacing 6 m, variation 10%, margin 1 m\n", pairs = List<Post?>()
   for station, kind in kinds.bytes {
     line.add("station S{station}: length 6 m, walk 1 m/s\n")
     line.add("{if kind == 'O' { overloaded } else { keeps_up }}\n")
+    if kinds[station..].starts_with("OO") {
+      pairs.push(Post { at: station, first: station, last: station + 1 })
+    }
   }
 
-  for relief in 0..kinds.count("OO") { line.add("relief R{relief}: walk 1.4 m/s\n") }
+  for relief in 0..pairs.size { line.add("relief R{relief}: walk 1.4 m/s\n") }
 
-  entered = read_shift(line, cars_csv("P".repeat(12)))
-  shift = improve_posts(Forecast(entered, Sampling { seed: 1, runs: 10 })).shift
-  expect shift.posts.map(post => wording.post(shift.line, post)).sorted().join("; ") == expected
+  shift = read_shift(line, cars_csv("P".repeat(12)))
+  posted = improve_posts(Forecast(shift, Sampling { seed: 1, runs: 10 }))
+  expect not Forecast(Shift { ..shift, posts: pairs }, posted.sampling).saves_enough_over(posted)
 }

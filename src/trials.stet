@@ -52,6 +52,24 @@ pub fn improvements<T: Plain>(
     .map(score => score.change)
 }
 
+// Cuts a long list of changes down to the few that gain the most in a single run.
+pub fn shortlist<T: Plain>(
+  shift: Shift,
+  seed: Int,
+  changes: [T],
+  changed: pure fn(T) -> Shift,
+) -> List<T> {
+  claim every change in result {
+    any given in changes { identical(given, change) }
+  }
+
+  to_beat = stopped_ms(shift, seed, 1)
+  ranked(changes, seed, 1, changed)
+    .first_items(finalist_count)
+    .filter(score => score.stopped_ms < to_beat)
+    .map(score => score.change)
+}
+
 data Score<T> { change: T, stopped_ms: Int }
 
 fn ranked<T: Plain>(
