@@ -29,10 +29,13 @@ pub fn cars_csv(sequence: Str) -> Text {
   text
 }
 
-// Unlocked cars from K1 up, given the options for each number.
-pub fn numbered_cars(count: Size, options: fn(Int) -> Text) -> Text {
+// Cars from K1 up, given the options for each number, and the numbers of those that are locked.
+pub fn numbered_cars(count: Size, options: fn(Int) -> Text, locked: [Int] = []) -> Text {
   var text = "car,options,locked\n"
-  for number in 1..=count { text.add("K{number},{options(number)},\n") }
+  for number in 1..=count {
+    text.add("K{number},{options(number)},{if locked.has(number) { "yes" } else { "" }}\n")
+  }
+
   text
 }
 

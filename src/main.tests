@@ -994,3 +994,47 @@ test "she's posted for the two overloaded stations of eight" with scenarios {
   sequence = numbered_cars(12, _ => "")
   expect_report("plan", line, sequence, expected)
 }
+
+test "eight tow hitches don't hide three sunroofs in a row" with scenarios {
+  line = """
+    line: cycle 60 s, spacing 6 m, variation 0%
+    options: sunroof, tow
+    station Roof: length 9 m, walk 1 m/s
+      task Headliner: time 45 s
+      task Sunroof: time 30 s, with sunroof
+    station Hitch: length 6 m, walk 1 m/s
+      task Hitch: time 90 s, with tow
+    """
+  expected = """
+    120 cars, one every 60.0 s. Figures are for one shift, averaged over 100 runs with seed 1.
+
+                    Stops   Time lost  9 in 10 within
+    As entered       10.0  4 min 26 s      4 min 26 s
+    With the swaps    8.0  4 min 00 s      4 min 00 s
+
+    The line has no relief workers to post.
+
+    Swap these cars
+    Slot  Car   Options       Slot  Car   Options   Saves
+     102  K102  sunroof  <->   107  K107  -        25.9 s
+
+    Costliest stops that remain
+    When  Station  Slot  Car  Chance   Lasts  Pattern
+    0h11  Hitch      10  K10    100%  30.0 s  tow
+    0h22  Hitch      20  K20    100%  30.0 s  tow
+    0h32  Hitch      30  K30    100%  30.0 s  tow
+    0h43  Hitch      40  K40    100%  30.0 s  tow
+    0h53  Hitch      50  K50    100%  30.0 s  tow
+    1h04  Hitch      60  K60    100%  30.0 s  tow
+    1h14  Hitch      70  K70    100%  30.0 s  tow
+    1h25  Hitch      80  K80    100%  30.0 s  tow
+    """
+  locked = [95, 96, 97, 98, 99, 100, 101, 103, 104, 105, 106, 108, 109, 110]
+  sequence = numbered_cars(120, locked: locked, options: number => match number {
+    1..=80 if number % 10 == 0 => "tow"
+    101..=103 => "sunroof"
+    else => ""
+  })
+
+  expect_report("plan", line, sequence, expected)
+}
