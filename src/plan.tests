@@ -1,4 +1,5 @@
-import ./fixtures { contested_shift, random_shift, roof, shift_of }
+import random
+import ./fixtures { cars_csv, contested_shift, random_shift, read_shift, roof, shift_of }
 
 fn plan_for(sequence: Str, count: Size = 3, reach: Size = 5, variation: Int = 0) -> Plan {
   Plan(
@@ -69,6 +70,61 @@ test "a short shift with no variation gets the best swap that there is" (seed: I
       expect saving_ms < 1000 or saving_ms <= plan.savings_ms.sum()
     }
   }
+}
+
+// Puts some tow hitches ahead of a sequence. Each stops the line for a minute wherever it comes.
+fn behind_hitches(count: Int, entries: Str, sequence: Str, variation: Int = 0) -> Shift {
+  line = """
+    line: cycle 60 s, spacing 6 m, variation {variation}%
+    options: sunroof, tow
+    {entries}
+    station Gap: length 1 m, walk 1 m/s
+    station Hitch: length 6 m, walk 9 m/s
+      task Hitch: time 120 s, with tow
+    """
+  var shift = read_shift(line, cars_csv("PPPP".repeat(count) + "ppp" + sequence))
+  for hitch in 0..count { shift.cars[4 * hitch + 3].options.push("tow") }
+  shift
+}
+
+type HitchCount = Int where 0 <= it <= 30
+
+test "with no variation, a plan with swaps to spare leaves none that saves a second" (
+  seed: Int,
+  hitches: HitchCount,
+) {
+  // In the longer station, it takes 16 sunroofs in a row to stop the line.
+  var rng = random.new(seed), sequence = ""
+  (length, in_a_row) = if rng.chance(0.5) { (9, 3) } else { (28, 16) }
+  for _ in 0..2 {
+    sequence.add("S".repeat(in_a_row + rng.between(-1, 1)) + "PPPP")
+  }
+
+  relief = if rng.chance(0.3) { "relief Ana: walk 1.4 m/s, until {rng.below(120)} min" } else { "" }
+  var shift = behind_hitches(hitches, "{roof.replace("9 m", "{length} m")}\n{relief}", sequence)
+  for edit car in shift.cars { car.is_locked = rng.chance(0.2) }
+
+  sampling = Sampling { seed, runs: 1 }
+  plan = Plan(shift, sampling, SwapLimits { count: shift.cars.size, reach: 2 })
+  moved = plan.order.swaps.flat_map(swap => [swap.first, swap.second])
+  for first in 0..shift.cars.size {
+    for second in first + 1..min(first + 3, shift.cars.size) {
+      if [first, second].any(slot => shift.cars[slot].is_locked or moved.has(slot)) { continue }
+      var swapped = copy plan.planned.shift
+      swapped.cars.swap(first, second)
+      expect plan.planned.stopped_ms() - Forecast(swapped, sampling).stopped_ms() < 1000
+    }
+  }
+}
+
+test "stops that no swap can shorten don't keep the best swap from a plan" (hitches: HitchCount) {
+  // The first hitch is on the third sunroof in a row, so it's the costliest car, and a swap there
+  // saves 10 s. One at the end saves 15 s.
+  var shift = behind_hitches(hitches + 1, roof, "sssSP", variation: each(0, 3))
+  for slot in 1..=3 { shift.cars[slot].options.push("sunroof") }
+
+  plan = Plan(shift, Sampling { seed: 1, runs: 4 }, SwapLimits { count: 1, reach: 2 })
+  expect plan.slots() == [(shift.cars.size - 2, shift.cars.size - 1)]
 }
 
 test "cars with the same tasks aren't swapped for their luck" {
