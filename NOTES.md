@@ -28,6 +28,8 @@
     such a word.
 15. With no variation, one relief worker and up to eight stations, no other post would save a further
     second a shift, before swaps.
+16. With no variation, a plan with fewer swaps than `--swaps` leaves no permitted swap that would save
+    a further second a shift.
 
 ## Other rules
 - A shift starts with an empty line, as its first car enters the first station, and lasts until all
@@ -93,6 +95,8 @@
   error of that saving. `plan` accepts `--runs 1`, where there's no such error, so saving a second is
   enough. A swap's saving is on top of the posts and of the swaps listed above it. Cars that need the
   same tasks are never swapped.
+- Stops that no swap can shorten don't hide one that a swap can. Before a plan ends with fewer swaps
+  than `--swaps`, it tries every permitted one, and so takes longer.
 - Changes are picked on trial runs of their own, and then have to pay on the reported runs too.
 - Names and car ids are compared without regard to case. Two cars can't have the same id. Giving an
   `after` or a `knows` twice is harmless.

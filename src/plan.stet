@@ -1,9 +1,9 @@
 // The recommendation: posts for the relief workers, and then swaps for the stops that remain.
-import ./forecast { Forecast, Sampling }
+import ./forecast { Forecast, Sampling, least_saving_ms }
 import ./post_search { improve_posts }
 import ./resequencing { Resequencing, SwapLimits }
 import ./shift { Shift }
-import ./swap_search { changes_the_work, promising_swaps }
+import ./swap_search { changes_the_work, promising_swaps, swaps_to_try }
 
 pub type Plan {
   pub readonly entered: Forecast,
@@ -80,15 +80,19 @@ fn Plan.add_swap(edit self) -> Bool {
   }
 
   sampling = @planned.sampling
-  for swap in promising_swaps(@planned.shift, @order, sampling.seed) {
-    order = @order.after(swap)
-    swapped = Forecast(@planned.shift.with_cars(order.cars), sampling)
-    if not swapped.saves_enough_over(@planned) or not swapped.clearly_beats(@planned) { continue }
+  if @planned.stopped_ms() < least_saving_ms * sampling.runs { return false }
 
-    @savings_ms.push(@planned.stopped_ms() - swapped.stopped_ms())
-    @order = order
-    @planned = swapped
-    return true
+  for batch in swaps_to_try(@planned.shift, @order, sampling.seed) {
+    for swap in promising_swaps(batch, @planned.shift, @order, sampling.seed) {
+      order = @order.after(swap)
+      swapped = Forecast(@planned.shift.with_cars(order.cars), sampling)
+      if not swapped.saves_enough_over(@planned) or not swapped.clearly_beats(@planned) { continue }
+
+      @savings_ms.push(@planned.stopped_ms() - swapped.stopped_ms())
+      @order = order
+      @planned = swapped
+      return true
+    }
   }
 
   false

@@ -73,6 +73,7 @@ test "a short shift with no variation gets the best swap that there is" (seed: I
 }
 
 // Puts some tow hitches ahead of a sequence. Each stops the line for a minute wherever it comes.
+// Locked cars come between, so that those stops don't give anyone time to catch up on the sequence.
 fn behind_hitches(count: Int, entries: Str, sequence: Str, variation: Int = 0) -> Shift {
   line = """
     line: cycle 60 s, spacing 6 m, variation {variation}%
@@ -82,7 +83,7 @@ fn behind_hitches(count: Int, entries: Str, sequence: Str, variation: Int = 0) -
     station Hitch: length 6 m, walk 9 m/s
       task Hitch: time 120 s, with tow
     """
-  var shift = read_shift(line, cars_csv("PPPP".repeat(count) + "ppp" + sequence))
+  var shift = read_shift(line, cars_csv("PPPP".repeat(count) + "pppppp" + sequence))
   for hitch in 0..count { shift.cars[4 * hitch + 3].options.push("tow") }
   shift
 }
@@ -127,13 +128,19 @@ test "stops that no swap can shorten don't keep the best swap from a plan" (hitc
   expect plan.slots() == [(shift.cars.size - 2, shift.cars.size - 1)]
 }
 
+test "a swap is found even if the drift builds up too slowly for the cars near it to show" {
+  shift = behind_hitches(20, roof.replace("9 m", "28 m"), "{"s".repeat(15)}SP")
+  plan = Plan(shift, Sampling { seed: 1, runs: 1 }, SwapLimits { count: 1, reach: 1 })
+  expect plan.slots() == [(101, 102)]
+}
+
 test "cars with the same tasks aren't swapped for their luck" {
   expect plan_for("SSSSSS", variation: 90).slots().is_empty()
 
   // Here a sunroof makes no difference to the work.
   shift = shift_of(roof.replace(", with sunroof", ""), "SPSPSP", variation: 90)
   order = Resequencing(shift.cars, SwapLimits { count: 3, reach: 5 })
-  expect promising_swaps(shift, order, 1).is_empty()
+  expect swaps_to_try(shift, order, 1).all(batch => batch.is_empty())
 }
 
 test "following a plan by hand gives the forecast that it promised" (seed: Int) {

@@ -24,7 +24,7 @@ fn trial_run(simulator: Simulator, index: Size) -> Run {
   simulator.run(-1 - index)
 }
 
-fn stopped_ms(shift: Shift, seed: Int, count: Size) -> Int {
+pub fn stopped_ms(shift: Shift, seed: Int, count: Size) -> Int {
   runs(shift, seed, count).sum(run => run.stopped_ms())
 }
 
