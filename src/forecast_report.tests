@@ -1,4 +1,5 @@
-import ./fixtures { read_shift, roof, shift_of }
+import random
+import ./fixtures { numbered_cars, read_shift, roof, shift_of }
 import ./forecast { Sampling }
 
 fn pattern_at_end(sequence: Str) -> Text {
@@ -61,6 +62,43 @@ test "a stop is put down to what makes its car demanding, whatever else it has" 
   found = patterns(tasks, cars)
   expect found.size == orders.count(order => order.is_demanding)
   for named in found { expect named.cut(',').0 == blamed }
+}
+
+test "the choice that puts a car furthest above the average is named, among alternatives too" (
+  seed: Int,
+) {
+  // Every car makes three choices: one of four benches, one of two consoles, and a sunroof or none.
+  choices: List<List<Text>> = [["b0", "b1", "b2", "b3"], ["c0", "c1"], ["sunroof", ""]]
+  var rng = random.new(seed), seconds = Map<Text, Int>(), tasks = ""
+  for option in choices.join([]).filter(option => option != "") {
+    seconds[option] = rng.between(1, 40)
+    tasks.add("task Fit {option}: time {seconds[option]} s, with {option}\n")
+  }
+
+  // The first five cars keep different choices from passing for each other's alternatives.
+  var cars: List<List<Text>> = [["b0", "c0", ""], ["b0", "c1", ""], ["b1", "c0", ""]]
+  cars.append([["b0", "c0", "sunroof"], ["b1", "c1", "sunroof"]])
+  for _ in 0..12 {
+    cars.push(choices.map(options => options[rng.below(options.size)]))
+  }
+
+  line = """
+    line: cycle 60 s, spacing 6 m, variation 0%
+    options: {seconds.keys().join(", ")}
+    station Trim: length 9 m, walk 1 m/s
+    {tasks}
+    """
+  shift = read_shift(line, numbered_cars(cars.size, number => cars[number - 1].join(" ")))
+  for slot, car in cars {
+    // What each choice adds to this car's time, less what it adds to the average, times the cars.
+    above = List.filled_by(choices.size, choice => {
+      cars.sum(other => (seconds.get(car[choice]) else 0) - (seconds.get(other[choice]) else 0))
+    })
+
+    most = above.max() else panic("there are three")
+    named = pattern(shift, Hotspot { station: 0, slot }).cut(',').0
+    expect if most > 0 { car.find(named) is some(at) and above[at] == most } else { named == "-" }
+  }
 }
 
 test "a long list of stops says how many were left out" {
