@@ -77,6 +77,9 @@
   That goes for a call at the moment that it stops, too.
 - Stations that hold the line at once make one stop. It's put down to the last to finish, so that the
   stations add up to the total.
+- For "Pattern", an option that no car has isn't an alternative, so one that every car has is judged
+  against having none. The lack of an alternative is never named. If an option is in several sets of
+  alternatives, it's judged against all that another car has from those sets.
 - A permitted swap is between two unlocked cars that are at most `--reach` places apart. "A few" is
   `--swaps`, and no car is moved twice.
 - A plan chooses posts first, and then swaps.

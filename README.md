@@ -47,6 +47,12 @@ on which a relief worker arrived in time to take a task. "Pattern" names the opt
 one, that puts the car's work at that station furthest above the shift's average. `--runs` and
 `--seed` choose the runs.
 
+If every car in the sequence has exactly one of several options that the station's tasks name, such as
+cloth or leather, "Pattern" judges the car's own against those that the other cars have in its place.
+Any other option is judged against having none. The limit is that this goes by the sequence alone. One
+car with none of them, with two, or with one that the station's tasks don't name, and each is judged
+against having none again. And in a short sequence, unrelated options can pass for alternatives.
+
 ## What should I do about it?
 ```
 $ tmp/keepup plan example/line.txt example/cars.csv

@@ -1,5 +1,6 @@
 // What `keepup forecast` prints.
 import unicode { format_table }
+import ./alternatives { alternatives }
 import ./cars { Car }
 import ./forecast { Forecast, Hotspot }
 import ./line { Task }
@@ -110,14 +111,38 @@ fn pattern(shift: Shift, hotspot: Hotspot) -> Text {
 }
 
 // The option that puts a car's work furthest above the shift's average, by being there or by being
-// left off. So work that nearly every car needs counts for little.
+// left off. So work that nearly every car needs counts for little. Of a set of alternatives, only
+// the car's own is judged.
 fn demanding_option(car: Car, tasks: [Task], cars: [Car]) -> Text? {
   named = tasks.flat_map(task => task.needs + task.excludes)
-  costly = named.filter(option => added_ms(car, option, tasks) > 0)
-  costly.max_by(option => {
+  rivals = Map.of(car.options, own => (own, alternatives(own, named, cars)))
+
+  var demanding: Text? = none, most = (0, 0)
+  for option in named {
+    if rivals.any((_, others) => others.has(option)) { continue }
+    excess = excess_ms(car, option, rivals.get(option) else [], tasks, cars)
+    if excess > most { (demanding, most) = (option, excess) }
+  }
+
+  demanding
+}
+
+// What having or lacking an option adds to a car's work, against the cars that differ in it. It's
+// the total over those cars, and then the time against one of them, which settles a tie.
+fn excess_ms(car: Car, option: Str, rivals: [Text], tasks: [Task], cars: [Car]) -> (Int, Int) {
+  others = cars.filter(other => other.options.has(option) != car.options.has(option))
+  if rivals.is_empty() {
     ms = added_ms(car, option, tasks)
-    (ms * cars.count(other => other.options.has(option) != car.options.has(option)), ms)
+    return (ms * others.size, ms)
+  }
+
+  total_ms = others.sum(other => {
+    options =
+      car.options.filter(own => own != option) + other.options.filter(its => rivals.has(its))
+    work_ms(car, tasks) - work_ms(Car { ..car, options }, tasks)
   })
+
+  (total_ms, total_ms / others.size)
 }
 
 // How much longer these tasks take on a car than on one that differs from it in just this option.

@@ -38,6 +38,16 @@ test "work that most cars need is only blamed if nothing stands out more" {
   expect patterns(tasks, ["", "", ""]) == ["no tow, 3 in a row"]
 }
 
+test "the lack of an alternative isn't blamed, since the car has another in its place" {
+  tasks = "task Cover: time 60 s, without tow\ntask Blank: time 61 s, without radio"
+  expect patterns(tasks, ["radio", "tow"]).sorted() == ["-", "tow"]
+}
+
+test "an option that every car has can still be blamed, if no car has another in its place" {
+  tasks = "task Frame: time 30 s, with sunroof\ntask Hitch: time 5 s, with tow"
+  expect patterns(tasks, List.filled(3, Text("sunroof"))) == ["sunroof, 3 in a row"]
+}
+
 data Order { is_demanding: Bool, has_radio: Bool, has_tow: Bool }
 
 test "a stop is put down to what makes its car demanding, whatever else it has" (
