@@ -671,6 +671,7 @@ test "plan says where to train someone" with scenarios {
     Relief  Post      Tasks  Working
     Ana     at Seats    1.0   59.0 s
     No relief worker knows Roof, which loses 15.0 s a shift.
+    No relief worker knows Glass, which would lose 15.5 s a shift on its own.
 
     No permitted swap was found that saves 1.0 s or more.
 
@@ -1131,4 +1132,44 @@ test "a bench is blamed if it's much slower than the others'" with scenarios {
   })
 
   expect_report("forecast", line, sequence, expected)
+}
+
+test "a station is named for training even if another's stops hide its own" with scenarios {
+  line = """
+    line: cycle 60 s, spacing 6 m, variation 0%
+    station Left: length 6 m, walk 1 m/s
+      task Hang: time 40 s
+      task Wire: time 35 s
+    station Right: length 6 m, walk 1 m/s
+      task Hang: time 40 s
+      task Wire: time 34 s
+    station Wheels: length 6 m, walk 1 m/s
+      task Bolt on: time 30 s
+    relief Ana: walk 1.4 m/s, knows Wheels
+    """
+  expected = """
+    6 cars, one every 60.0 s. Figures are for one shift, averaged over 100 runs with seed 1.
+
+                Stops  Time lost  9 in 10 within
+    As entered    6.0    117.3 s         117.3 s
+
+    No new posts were found that save 1.0 s or more
+    Relief  Post     Tasks  Working
+    Ana     no post    0.0    0.0 s
+    No relief worker knows Left, which loses 117.3 s a shift.
+    No relief worker knows Right, which would lose 111.3 s a shift on its own.
+
+    No permitted swap was found that saves 1.0 s or more.
+
+    Costliest stops that remain
+    When  Station  Slot  Car  Chance   Lasts  Pattern
+    0h01  Left        1  K1     100%  15.0 s  -
+    0h02  Left        2  K2     100%  20.5 s  -
+    0h03  Left        3  K3     100%  20.5 s  -
+    0h04  Left        4  K4     100%  20.5 s  -
+    0h06  Left        5  K5     100%  20.5 s  -
+    0h07  Left        6  K6     100%  20.5 s  -
+    """
+  sequence = numbered_cars(6, _ => "")
+  expect_report("plan", line, sequence, expected)
 }
