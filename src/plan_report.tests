@@ -1,0 +1,51 @@
+import random
+import ./fixtures { shift_of }
+import ./forecast { Sampling }
+import ./resequencing { SwapLimits }
+
+// A plan for a line that has several overloaded stations, most of which nobody knows.
+fn untrained_plan(seed: Int) -> Plan {
+  var rng = random.new(seed), entries = "", sequence = ""
+  for station in 0..4 {
+    entries.add("station S{station}: length {rng.between(6, 8)} m, walk 1.1 m/s\n")
+    entries.add("task A: time {rng.between(50, 70)} s, with sunroof\n")
+    entries.add("task B: time {rng.between(1, 20)} s, with sunroof\n")
+  }
+
+  entries.add("relief Ana: walk 1.4 m/s, knows S{rng.below(4)}")
+  for _ in 0..rng.between(1, 8) { sequence.push_char(Char("SSP"[rng.below(3)])) }
+  shift = shift_of(entries, sequence, variation: rng.below(2) * 10)
+  Plan(shift, Sampling { seed, runs: 3 }, SwapLimits { count: 1, reach: 2 })
+}
+
+fn advice(plan: Plan) -> List<Text> {
+  report = text(plan)
+  report.lines().filter(line => line.starts_with("No relief worker knows")).map(line => copy line)
+}
+
+test "no station that nobody knows is left out, if it would stop the line once the others didn't" (
+  seed: Int,
+) {
+  plan = untrained_plan(seed)
+  planned = plan.planned
+  var expected = List<Text>()
+  for index in 0..4 {
+    if planned.shift.line.relief[0].knows(index) { continue }
+
+    var alone = copy planned.shift
+    for other in 0..4 {
+      if other != index { alone.line.stations[other].tasks.clear() }
+    }
+
+    lost_ms = planned.stations[index].stopped_ms
+    alone_ms = Forecast(alone, planned.sampling).stopped_ms()
+    start = "No relief worker knows S{index}, which"
+    if lost_ms >= 3000 {
+      expected.push("{start} loses {mean_time(lost_ms, 3)} a shift.")
+    } else if alone_ms >= 3000 {
+      expected.push("{start} would lose {mean_time(alone_ms, 3)} a shift on its own.")
+    }
+  }
+
+  expect advice(plan) == expected
+}
