@@ -708,6 +708,26 @@ test "the advice is in line order, for a second or more, after the swaps" with s
   })
 }
 
+test "a station whose stop is hidden is named for a second or more, before rounding"
+    with scenarios {
+  // Lamp's stop on the first car comes during Wheels' on the second.
+  entries = """
+    station Wheels: length 6 m, walk 1 m/s
+      task Front: time 35 s, with sunroof
+      task Rear: time 35 s, with sunroof
+    station Lamp: length 6 m, walk 1 m/s
+      task Clip: time 31 s, without sunroof
+      task Aim: time 30 s, without sunroof
+    relief Ana: walk 1.4 m/s, knows Roof
+    """
+  wheels_line = "No relief worker knows Wheels, which loses 10.0 s a shift."
+  lamp_line = "No relief worker knows Lamp, which would lose 1.0 s a shift on its own."
+  with_files(() => {
+    expect training_advice(entries, "ps") == [wheels_line, lamp_line]
+    expect training_advice(entries.replace("31 s", "30.999 s"), "ps") == [wheels_line]
+  })
+}
+
 test "there's no advice for a station that anyone knows, or with no relief workers" with scenarios {
   // Nobody can help with a car's only task, so she gets no post.
   lamp = "station Lamp: length 6 m, walk 1 m/s\ntask Clip: time 70 s"

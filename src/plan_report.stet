@@ -63,20 +63,27 @@ fn posts(plan: Plan) -> Text {
 // A line for each station at which it could pay to train someone.
 fn training_gaps(forecast: Forecast) -> Text {
   line = forecast.shift.line
-  runs = forecast.sampling.runs
   var said = ""
   for index, station in line.stations {
-    lost_ms = forecast.stations[index].stopped_ms
-    if lost_ms < least_saving_ms * runs or line.relief.any(relief => relief.knows(index)) {
-      continue
+    if line.relief.any(relief => relief.knows(index)) { continue }
+    if loss(forecast, index) is some(words) {
+      said.add("No relief worker knows {station.name}, which {words}.\n")
     }
-
-    said.add(
-      "No relief worker knows {station.name}, which loses {mean_time(lost_ms, runs)} a shift.\n"
-    )
   }
 
   said
+}
+
+// Says what a station loses, if that's a second a shift. Another station's stops can hide its own,
+// so one that loses less is also tried by itself.
+fn loss(forecast: Forecast, station: Size) -> Text? {
+  runs = forecast.sampling.runs
+  lost_ms = forecast.stations[station].stopped_ms
+  if lost_ms >= least_saving_ms * runs { return "loses {mean_time(lost_ms, runs)} a shift" }
+
+  alone_ms = Forecast(forecast.shift.with_tasks_only_at(station), forecast.sampling).stopped_ms()
+  if alone_ms < least_saving_ms * runs { return none }
+  "would lose {mean_time(alone_ms, runs)} a shift on its own"
 }
 
 fn swaps(plan: Plan) -> Text {

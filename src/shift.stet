@@ -12,6 +12,16 @@ pub fn Shift.relief_home(self, relief: Size) -> Int {
 
 pub fn Shift.with_cars(self, cars: [Car]) -> Shift { Shift { line: @line, cars, posts: @posts } }
 
+// The other stations stay on the line, so that this one's tasks keep their luck.
+pub fn Shift.with_tasks_only_at(self, station: Size) -> Shift {
+  var alone = self
+  for index, edit other in alone.line.stations {
+    if index != station { other.tasks.clear() }
+  }
+
+  alone
+}
+
 // One of a station's tasks, on the car in one slot of the sequence.
 pub data Job { slot: Size, task: Size }
 
