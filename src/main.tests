@@ -1193,3 +1193,38 @@ test "a station is named for training even if another's stops hide its own" with
   sequence = numbered_cars(6, _ => "")
   expect_report("plan", line, sequence, expected)
 }
+
+test "a station where a car has only one task isn't named for training" with scenarios {
+  line = """
+    line: cycle 60 s, spacing 6 m, variation 0%
+    options: tow
+    station Roof: length 6 m, walk 1 m/s
+      task Headliner: time 45 s
+    station Hitch: length 6 m, walk 1 m/s
+      task Hitch: time 90 s, with tow
+    station Bumpers: length 6 m, walk 1 m/s
+      task Front: time 24 s
+      task Rear: time 24 s
+      task Trailer loom: time 20 s, with tow
+    relief Ana: walk 1.4 m/s, at Roof, from Roof, to Roof, knows Roof
+    """
+  expected = """
+    3 cars, one every 60.0 s. Figures are for one shift, averaged over 100 runs with seed 1.
+
+                Stops  Time lost  9 in 10 within
+    As entered    1.0     30.0 s          30.0 s
+
+    No new posts were found that save 1.0 s or more
+    Relief  Post     Tasks  Working
+    Ana     at Roof    0.0    0.0 s
+    No relief worker knows Bumpers, which would lose 8.0 s a shift on its own.
+
+    No permitted swap was found that saves 1.0 s or more.
+
+    Costliest stops that remain
+    When  Station  Slot  Car  Chance   Lasts  Pattern
+    0h03  Hitch       2  K2     100%  30.0 s  tow
+    """
+  sequence = numbered_cars(3, number => if number == 2 { "tow" } else { "" }, locked: [1, 2, 3])
+  expect_report("plan", line, sequence, expected)
+}
