@@ -1,6 +1,7 @@
 import random
 import ./fixtures { shift_of }
 import ./forecast { Sampling }
+import ./line { Post }
 import ./resequencing { SwapLimits }
 
 // A plan for a line that has several overloaded stations, most of which nobody knows.
@@ -48,4 +49,32 @@ test "no station that nobody knows is left out, if it would stop the line once t
   }
 
   expect advice(plan) == expected
+}
+
+test "a station that's named has work for a relief worker, and one that has isn't passed over" (
+  seed: Int,
+) {
+  // Any task here stops the line, so every station that a car needs loses time on its own.
+  var rng = random.new(seed), entries = "", sequence = ""
+  conditions = ["", "with sunroof", "without sunroof"]
+  for station in 0..3 {
+    entries.add("station S{station}: length 6 m, walk 1 m/s\n")
+    for task in 0..rng.between(1, 3) {
+      entries.add("task T{task}: time {rng.between(61, 90)} s, {conditions[rng.below(3)]}\n")
+    }
+  }
+
+  entries.add("station Spare: length 1 m, walk 1 m/s\nrelief Ana: walk 1.4 m/s, knows Spare")
+  for _ in 0..rng.between(1, 3) { sequence.push_char(Char("SP"[rng.below(2)])) }
+  shift = shift_of(entries, sequence)
+  sampling = Sampling { seed, runs: 1 }
+  lines = advice(Plan(shift, sampling, SwapLimits { count: 0, reach: 0 }))
+
+  for index in 0..3 {
+    var trained = copy shift
+    trained.line.relief[0].trained_for.push(index)
+    trained.posts[0] = Post { at: index, first: index, last: index }
+    she_helps = Forecast(trained, sampling).relief[0].tasks > 0
+    expect lines.any(line => line.contains("knows S{index},")) == she_helps
+  }
 }
