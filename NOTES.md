@@ -95,7 +95,7 @@
   that's put down to the station, before it's rounded. One that loses less is named in the same list if
   it would lose a second as the only station with tasks, with the plan's sequence and the same runs.
   Someone who has no post, or has to go, still knows her stations, and a line with no relief workers
-  gets no such lines.
+  gets no such lines. Nor does a station where no car in the sequence gets more than one task.
 - A swap is only suggested if it saves at least a second a shift, and more than twice the standard
   error of that saving. `plan` accepts `--runs 1`, where there's no such error, so saving a second is
   enough. A swap's saving is on top of the posts and of the swaps listed above it. Cars that need the

@@ -88,8 +88,9 @@ Lupita knows Wiring, Roof, Glass and Seats, so she only works at those, and Cock
 stands. The lines under the posts show where to train someone. They name each station that no relief
 worker knows, and that still loses a second or more with the plan's posts and swaps. One station's
 stops can hide another's, so they also name one that "would lose" a second or more "on its own", as the
-only station with tasks in the plan's sequence. A post is printed without `knows` or `until`, so keep
-those when you copy it.
+only station with tasks in the plan's sequence. They leave out a station where no car gets more than
+one task, since nobody can help there. A post is printed without `knows` or `until`, so keep those when
+you copy it.
 
 ## Why does it stop there?
 ```

@@ -696,14 +696,15 @@ test "the advice is in line order, for a second or more, after the swaps" with s
   entries = """
     station Spare: length 1 m, walk 1 m/s
     station Lamp: length 6 m, walk 1 m/s
-      task Clip: time 61 s, without sunroof
+      task Clip: time 31 s, without sunroof
+      task Aim: time 30 s, without sunroof
     relief Ana: walk 1.4 m/s, knows Spare
     """
   roof_line = "No relief worker knows Roof, which loses 10.0 s a shift."
   lamp_line = "No relief worker knows Lamp, which loses 1.0 s a shift."
   with_files(() => {
     expect training_advice(entries, "SSSP", "--swaps 0") == [roof_line, lamp_line]
-    expect training_advice(entries.replace("61 s", "60.999 s"), "sssp") == [roof_line]
+    expect training_advice(entries.replace("31 s", "30.999 s"), "sssp") == [roof_line]
     expect training_advice(entries, "SSSP") == [lamp_line]
   })
 }
@@ -729,8 +730,9 @@ test "a station whose stop is hidden is named for a second or more, before round
 }
 
 test "there's no advice for a station that anyone knows, or with no relief workers" with scenarios {
-  // Nobody can help with a car's only task, so she gets no post.
-  lamp = "station Lamp: length 6 m, walk 1 m/s\ntask Clip: time 70 s"
+  // These tasks can't be done side by side, so she gets no post.
+  lamp =
+    "station Lamp: length 6 m, walk 1 m/s\ntask Clip: time 40 s\ntask Aim: time 30 s, after Clip"
   ana = "relief Ana: walk 1.4 m/s, knows Roof"
   with_files(() => {
     expect training_advice("{lamp}\n{ana}", "P").size == 1
@@ -911,7 +913,8 @@ test "an `until` needs its unit, and has to be within a day" with scenarios {
 test "someone who is absent still knows her stations" with scenarios {
   entries = """
     station Lamp: length 6 m, walk 1 m/s
-      task Clip: time 70 s, without sunroof
+      task Clip: time 40 s, without sunroof
+      task Aim: time 30 s, without sunroof
     relief Ana: walk 1.4 m/s, knows Lamp, until 0 min
     """
   with_files(() => {

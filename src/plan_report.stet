@@ -1,8 +1,11 @@
 // What `keepup plan` prints.
 import unicode { format_table }
+import ./cars { Car }
 import ./forecast { Forecast, least_saving_ms }
 import ./forecast_report
+import ./line { Station }
 import ./plan { Plan }
+import ./shift { requires }
 import ./wording { mean, mean_time }
 
 pub fn text(plan: Plan) -> Text {
@@ -66,12 +69,18 @@ fn training_gaps(forecast: Forecast) -> Text {
   var said = ""
   for index, station in line.stations {
     if line.relief.any(relief => relief.knows(index)) { continue }
+    if not has_tasks_to_share(station, forecast.shift.cars) { continue }
     if loss(forecast, index) is some(words) {
       said.add("No relief worker knows {station.name}, which {words}.\n")
     }
   }
 
   said
+}
+
+// A relief worker can't help with a car's only task.
+fn has_tasks_to_share(station: Station, cars: [Car]) -> Bool {
+  cars.any(car => station.tasks.count(task => requires(car, task)) > 1)
 }
 
 // Says what a station loses, if that's a second a shift. Another station's stops can hide its own,
