@@ -1,11 +1,11 @@
 # Notes
 
 ## Open questions
-- Who finishes a car that its worker has left to a relief worker, who then has to go? A worker used
-  never to come back to such a car. But the relief worker begins no task from her `until` on, her call
-  isn't passed on, and the car has to get every task (rule 1). So the worker comes back, as soon as
-  the relief worker has gone and her own hands are free. She doesn't see it coming and stay by the car.
-  If on the floor she would, or the relief worker would stay late, that stop is forecast too long.
+- Should a plan ever take someone's post away? Someone who has to go can cost more than someone who's
+  absent, so having no post can beat every post. But a new post has to cover a station that she knows,
+  so the plan never suggests none, and rule 15 only compares posts.
+- Should the lines on training also leave out a station whose tasks are all `after` one another? No
+  two can be done side by side there. It's named, since a car there gets more than one task.
 
 ## Rules that must always hold
 1. Every car gets each task that it requires exactly once, and no other task.
@@ -65,7 +65,8 @@
   passed on or made again, and the station's worker does what's left.
 - A worker only comes back to a car that she left if its relief worker goes with tasks not begun. She
   first finishes a task that's in her hands, even one that she began at that very moment. She then
-  takes her cars in order, so one that she was partway through waits for her.
+  takes her cars in order, so one that she was partway through waits for her. She doesn't see it
+  coming and stay by the car.
 - A relief worker with no `knows` knows every station. She may stand at, or walk through, one that she
   doesn't know. A post that covers no station that she knows is refused.
 - A relief worker waits halfway along her station, and walks back there when she's free. She can be

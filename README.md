@@ -166,6 +166,8 @@ Forecasts, traces, posts and swaps all allow for it.
 - A call that she had answered isn't passed to anyone else, and the station's worker does what's left.
   If the worker had left that car to her, she walks back to it once the relief worker has gone and her
   own hands are free. Calls that nobody has answered go to the other relief workers.
+- The worker doesn't see that coming, and may have begun a long task on her next car. So someone who
+  has to go can cost more than someone who's absent.
 - For the lines on where to train someone, she still knows her stations.
 
 Names ignore case, and giving an `after` or a `knows` twice is harmless.
