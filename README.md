@@ -81,8 +81,26 @@ Slot  Car   Options       Slot  Car   Options              Saves
 ```
 It goes on to list the stops that remain. It suggests up to `--swaps` swaps (3), which move a car by
 up to `--reach` slots (5). Copy the posts and swaps into your files, and `forecast` gives the plan's
-figures. The search is a heuristic, so a better plan may exist. On four cores, the example takes under
-a second, 480 cars on 24 stations 15 seconds, and 600 cars on 40 stations a minute.
+figures.
+
+The search is a heuristic, so a better plan may exist. But each relief worker is tried at every post
+among the eight stations that would lose the most without help, and a plan only ends with fewer swaps
+than you allowed once it has tried every permitted one. So with no variation:
+- With one relief worker and up to eight stations, no other post would save a further second a shift,
+  before swaps.
+- A plan with fewer swaps than `--swaps` leaves no permitted swap that would save a further second.
+
+These times were measured on four cores, beside those of the narrower search that came before.
+
+| Plan | Time | Before |
+|-|-:|-:|
+| The example | 1.7 s | 1.4 s |
+| The example with `--swaps 100`, which ends with 13 | 7.5 s | 4.6 s |
+| 480 cars, 24 stations and 3 relief workers | 50 s | 43 s |
+| The same with no variation | 14 s | 37 s |
+| 600 cars, 40 stations and 3 relief workers | 109 s | 100 s |
+| 600 cars and 41 stations, where no swap helps | 39 s | 5.7 s |
+| 600 cars and 2 stations, with 3 swaps that weren't found before | 0.12 s | 0.03 s |
 
 Lupita knows Wiring, Roof, Glass and Seats, so she only works at those, and Cockpit is just where she
 stands. The lines under the posts show where to train someone. They name each station that no relief
@@ -212,8 +230,7 @@ K102,,
 - Lengths and walking speeds are never rounded up. A length loses less than the conveyor covers in a
   millisecond, and a walking speed less than a thousandth of the conveyor's speed.
 
-None of this says that a plan finds a saving that's there to be had. Even when it reports that no post
-or swap was found, a good one may exist.
+None of this says that a plan finds a saving that's there to be had. That's only tested, as below.
 
 **Checked at run time,** by an audit of each run in a forecast, a plan's figures or a trace:
 - Every car gets each task that it requires exactly once, and no other task.
@@ -242,8 +259,10 @@ runs aren't audited, and none of their figures are printed.
   who waits, leaves, gives up a car or comes back to one, and that the line stops no longer than it
   has to. Whole runs are compared with a separate model that moves everyone a millisecond at a time.
   Another test checks that nobody passes her margin with a task not begun, unless she calls.
-- A forecast's other totals, and the printed reports, including where to train someone. One script
-  compares this page's examples with the program. Another follows a printed plan by hand, and checks
-  that it gets the promised forecast.
-- That task times follow their distribution, and how good the plans are. On short shifts with no
-  variation, the suggested swap is compared with every permitted one.
+- A forecast's other totals, and the printed reports, including "Pattern" and where to train someone.
+  One script compares this page's examples with the program. Another follows a printed plan by hand,
+  and checks that it gets the promised forecast.
+- That task times follow their distribution, and how good the plans are. On drawn shifts with no
+  variation, one relief worker's post is compared with every other on up to eight stations, and with
+  those among the overloaded stations on longer lines. A short shift's swap is compared with every
+  permitted one, and so is a plan that has swaps to spare.
