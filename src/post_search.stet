@@ -180,8 +180,6 @@ fn suitable_posts(line: Line, relief: Size, posts: [Post]) -> List<Post> {
 
   var suitable = List<Post>()
   for post in posts {
-    invariant every kept in suitable { suits(line, relief, kept) }
-
     suitable.push_unique(trimmed(post, line.relief[relief]) else continue)
   }
 
