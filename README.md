@@ -83,6 +83,9 @@ It goes on to list the stops that remain. It suggests up to `--swaps` swaps (3),
 up to `--reach` slots (5). Copy the posts and swaps into your files, and `forecast` gives the plan's
 figures.
 
+A plan chooses posts first, and then swaps. It never takes a post away, though someone who has to go
+can cost more than someone who's absent. To see the shift without her, give her `until 0 min`.
+
 The search is a heuristic, so a better plan may exist. But each relief worker is tried at every post
 among the eight stations that would lose the most without help, and a plan only ends with fewer swaps
 than you allowed once it has tried every permitted one. So with no variation:
@@ -107,8 +110,9 @@ stands. The lines under the posts show where to train someone. They name each st
 worker knows, and that still loses a second or more with the plan's posts and swaps. One station's
 stops can hide another's, so they also name one that "would lose" a second or more "on its own", as the
 only station with tasks in the plan's sequence. They leave out a station where no car gets more than
-one task, since nobody can help there. A post is printed without `knows` or `until`, so keep those when
-you copy it.
+one task, since nobody can help there. A station whose tasks are all `after` one another is still named,
+since a relief worker can take over the rest of a car there, which frees the worker for her next. A post
+is printed without `knows` or `until`, so keep those when you copy it.
 
 ## Why does it stop there?
 ```
