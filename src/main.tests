@@ -1231,3 +1231,249 @@ test "a station where a car has only one task isn't named for training" with sce
   sequence = numbered_cars(3, number => if number == 2 { "tow" } else { "" }, locked: [1, 2, 3])
   expect_report("plan", line, sequence, expected)
 }
+
+test "a station whose tasks are all after one another is named, since help there pays"
+    with scenarios {
+  line = """
+    line: cycle 60 s, spacing 6 m, variation 0%, margin 0 m
+    options: sunroof
+    station Roof: length 9 m, walk 1 m/s
+      task Headliner: time 40 s
+      task Lamp: time 30 s, after Headliner
+    station Wheels: length 6 m, walk 1 m/s
+      task Bolt on: time 30 s
+    relief Ana: walk 1.4 m/s, knows Wheels
+    """
+  untrained = """
+    6 cars, one every 60.0 s. Figures are for one shift, averaged over 100 runs with seed 1.
+
+                Stops  Time lost  9 in 10 within
+    As entered    4.0     57.3 s          57.3 s
+
+    No new posts were found that save 1.0 s or more
+    Relief  Post     Tasks  Working
+    Ana     no post    0.0    0.0 s
+    No relief worker knows Roof, which loses 57.3 s a shift.
+
+    No permitted swap was found that saves 1.0 s or more.
+
+    Costliest stops that remain
+    When  Station  Slot  Car  Chance   Lasts  Pattern
+    0h03  Roof        3  K3     100%  10.9 s  -
+    0h04  Roof        4  K4     100%  15.5 s  -
+    0h05  Roof        5  K5     100%  15.5 s  -
+    0h07  Roof        6  K6     100%  15.5 s  -
+    """
+  trained = """
+    6 cars, one every 60.0 s. Figures are for one shift, averaged over 100 runs with seed 1.
+
+                    Stops  Time lost  9 in 10 within
+    As entered        4.0     57.3 s          57.3 s
+    With the posts    2.0     11.8 s          11.8 s
+
+    Post the relief workers like this
+    Relief  Post     Tasks  Working
+    Ana     at Roof    2.0   60.0 s
+
+    No permitted swap was found that saves 1.0 s or more.
+
+    Costliest stops that remain
+    When  Station  Slot  Car  Chance   Lasts  Pattern
+    0h03  Roof        3  K3     100%  10.9 s  -
+    0h05  Roof        5  K5     100%   0.9 s  -
+    """
+  sequence = numbered_cars(6, _ => "")
+  expect_report("plan", line, sequence, untrained)
+  expect_report("plan", line.replace("knows Wheels", "knows Roof"), sequence, trained)
+}
+
+test "plan doesn't take her post away, even if the shift goes better without her" with scenarios {
+  line = """
+    line: cycle 60 s, spacing 6 m, variation 0%, margin 0 m
+    options: sunroof
+    station Roof: length 12 m, walk 1 m/s
+      task Frame: time 30 s, with sunroof
+      task Panel: time 58 s, without sunroof
+      task Glass: time 60 s, with sunroof
+      task Drains: time 35 s, with sunroof, after Glass
+    relief Ana: walk 1.4 m/s, at Roof, from Roof, to Roof, until 0.5 min
+    """
+  expected = """
+    2 cars, one every 60.0 s. Figures are for one shift, averaged over 100 runs with seed 1.
+
+                Stops  Time lost  9 in 10 within
+    As entered    1.0     39.2 s          39.2 s
+
+    No new posts were found that save 1.0 s or more
+    Relief  Post     Tasks  Working
+    Ana     at Roof    1.0   60.0 s
+
+    No permitted swap was found that saves 1.0 s or more.
+
+    Costliest stops that remain
+    When  Station  Slot  Car  Chance   Lasts  Pattern
+    0h02  Roof        1  K1     100%  39.2 s  sunroof
+    """
+  sequence = "car,options,locked\nK1,sunroof,yes\nK2,,yes\n"
+  expect_report("plan", line, sequence, expected)
+  with_files(() => {
+    write_file("absent", line.replace("0.5 min", "0 min"))
+    write_file("pair", sequence)
+    expect run_command("forecast absent pair").stdout.contains("losing 8.5 s.")
+  })
+}
+
+test "the only swap goes to the stop where it saves the most after the posts" with scenarios {
+  line = """
+    line: cycle 60 s, spacing 6 m, variation 0%, margin 0 m
+    options: sunroof
+    station Roof: length 6 m, walk 1 m/s
+      task Headliner: time 40 s, with sunroof
+      task Frame: time 25 s, with sunroof
+    station Glass: length 9 m, walk 1 m/s
+      task Pane: time 70 s, with sunroof
+    relief Ana: walk 1.4 m/s
+    """
+  expected = """
+    21 cars, one every 60.0 s. Figures are for one shift, averaged over 100 runs with seed 1.
+
+                          Stops  Time lost  9 in 10 within
+    As entered             11.0     98.6 s          98.6 s
+    With the posts          5.0     63.6 s          63.6 s
+    With posts and swaps    4.0     48.2 s          48.2 s
+
+    Post the relief workers like this
+    Relief  Post     Tasks     Working
+    Ana     at Roof   11.0  4 min 35 s
+
+    Swap these cars
+    Slot  Car  Options       Slot  Car  Options   Saves
+      20  K20  sunroof  <->    21  K21  -        15.5 s
+
+    Costliest stops that remain
+    When  Station  Slot  Car  Chance   Lasts  Pattern
+    0h04  Glass       3  K3     100%  10.9 s  sunroof, 3 in a row
+    0h11  Glass      10  K10    100%  10.9 s  sunroof, 3 in a row
+    0h12  Glass      11  K11    100%  15.5 s  sunroof, 4 in a row
+    0h21  Glass      19  K19    100%  10.9 s  sunroof, 3 in a row
+    """
+  with_files(() => {
+    write_file("glass", line)
+    write_file("bunched", cars_csv("ssSPpppsssSpPpppsssSP").replace("C", "K"))
+    expect run_command("plan glass bunched --swaps 1 --reach 1") == printed(expected)
+  })
+}
+
+const slow_walker = """
+  line: cycle 60 s, spacing 6 m, variation 0%, margin 0 m
+  options: sunroof
+  station Roof: length 9 m, walk 1 m/s
+    task Headliner: time 45 s
+    task Sunroof: time 30 s, with sunroof
+  """
+
+test "a spreadsheet's own way of saving a sequence is read, locks included" with scenarios {
+  rows = [
+    "\u{feff}Locked;Car;Notes;Options",
+    "sí;K1;;SUNROOF",
+    "no;K2;rush;SUNROOF",
+    "sí;K3;;SUNROOF",
+    "sí;K4;;",
+    "no;K5;;",
+  ]
+  expected = """
+    5 cars, one every 60.0 s. Figures are for one shift, averaged over 100 runs with seed 1.
+
+                    Stops  Time lost  9 in 10 within
+    As entered        2.0     25.9 s          25.9 s
+    With the swaps    1.0      6.8 s           6.8 s
+
+    The line has no relief workers to post.
+
+    Swap these cars
+    Slot  Car  Options       Slot  Car  Options   Saves
+       2  K2   sunroof  <->     5  K5   -        19.1 s
+
+    Costliest stops that remain
+    When  Station  Slot  Car  Chance  Lasts  Pattern
+    0h05  Roof        5  K2     100%  6.8 s  sunroof, 3 of the last 5
+    """
+  expect_report("plan", slow_walker, "{rows.join("\r\n")}\r\n", expected)
+}
+
+test "of stops that cost the same, the earliest are listed, each with its own pattern"
+    with scenarios {
+  expected = """
+    18 cars, one every 60.0 s. Figures are for one shift, averaged over 100 runs with seed 1.
+
+    Expect 15.0 line stops, losing 4 min 33 s. Nine runs in ten lose at most 4 min 33 s.
+
+    Station  Work per car  Calls  Helped  Stops   Time lost
+    Roof           71.7 s   15.0     0.0   15.0  4 min 33 s
+
+    Costliest stops
+    When  Station  Slot  Car  Chance   Lasts  Pattern
+    0h03  Roof        3  K3     100%  20.5 s  sunroof, 3 in a row
+    0h04  Roof        4  K4     100%  20.5 s  sunroof, 4 in a row
+    0h06  Roof        5  K5     100%  20.5 s  sunroof, 5 in a row
+    0h07  Roof        6  K6     100%  20.5 s  sunroof, 6 in a row
+    0h11  Roof        9  K9     100%  20.5 s  sunroof, 4 of the last 5
+    0h12  Roof       10  K10    100%  20.5 s  sunroof, 4 of the last 5
+    0h13  Roof       11  K11    100%  20.5 s  sunroof, 4 in a row
+    0h15  Roof       12  K12    100%  20.5 s  sunroof, 5 in a row
+    0h18  Roof       15  K15    100%  20.5 s  sunroof, 4 of the last 5
+    0h20  Roof       16  K16    100%  20.5 s  sunroof, 4 of the last 5
+    and 5 more
+    """
+  sequence = numbered_cars(18, number => if number is 7 | 13 { "" } else { "sunroof" })
+  expect_report("forecast", slow_walker, sequence, expected)
+}
+
+test "trace shows the cars around one even if they have no work there" with scenarios {
+  line = """
+    line: cycle 60 s, spacing 6 m, variation 0%, margin 0 m
+    options: sunroof, tow
+    station Roof: length 6 m, walk 1 m/s
+      task Sunroof: time 80 s, with sunroof
+    station Hitch: length 6 m, walk 1 m/s
+      task Hitch: time 85 s, with tow
+    """
+  expected = """
+    Where work is done along Roof
+    = the worker   + a relief worker   # both   X the line stops
+
+    When  Slot  Car  Options  |start                      end|
+       -     3  K3   -        |                              |
+       -     4  K4   -        |                              |
+       -     5  K5   -        |                              |
+       -     6  K6   -        |                              |
+       -     7  K7   -        |                              |
+       -     8  K8   -        |                              |
+       -     9  K9   -        |                              |
+       -    10  K10  -        |                              |
+    0h10    11  K11  sunroof  |==============================X  stop of 20.0 s, put down to Hitch
+       -    12  K12  -        |                              |
+       -    13  K13  -        |                              |
+       -    14  K14  -        |                              |
+       -    15  K15  -        |                              |
+    """
+  sequence = numbered_cars(18, number => match number {
+    10 => "tow"
+    11 => "sunroof"
+    else => ""
+  })
+
+  with_files(() => {
+    write_file("hitch", line)
+    write_file("long", sequence)
+    expect run_command("trace hitch long roof --around k11") == printed(expected)
+  })
+}
+
+test "two cars can't have the same id, even in different case" with scenarios {
+  with_files(() => {
+    write_file("slow", slow_walker)
+    write_file("twice", "car,options,locked\nK1,sunroof,\nK2,,\nk1,,\n")
+    expect run_command("forecast slow twice") == refused("twice:4: `k1` is listed twice")
+  })
+}
