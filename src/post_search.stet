@@ -1,7 +1,9 @@
 // Chooses where the relief workers stand, and which stations each of them covers.
 import ./forecast { Forecast }
 import ./line { Line, Post, Relief }
-import ./rules
+import ./line_division { present, with_line_divided }
+import ./needs { Need, known_to, station_needs }
+import ./post_rules { differs_only_in_posts, new_posts_suit, suits }
 import ./shift { Shift }
 import ./trials
 
@@ -38,28 +40,6 @@ pub fn improve_posts(entered: Forecast) -> Forecast {
   // The small moves may have shared out a gain that one person could have had alone.
   retried = without_small_moves(move_in_turn(kept, needs, allows_small_moves: false), entered)
   if retried.stopped_ms() < kept.stopped_ms() { retried } else { kept }
-}
-
-spec fn differs_only_in_posts(a: Forecast, b: Forecast) -> Bool {
-  a.shift.line == b.shift.line
-    and a.shift.cars == b.shift.cars
-    and a.shift.posts.size == b.shift.posts.size
-    and a.sampling == b.sampling
-}
-
-spec fn new_posts_suit(moved: Shift, entered: Shift) -> Bool {
-  every relief, post in moved.posts {
-    entered.posts.get(relief) == some(post) or suits(entered.line, relief, post)
-  }
-}
-
-// If `from` and `to` are both left out, she only covers the station where she stands.
-spec fn suits(line: Line, index: Int, given: Post?) -> Bool {
-  relief = line.relief.get(index) else return false
-  post = given else return false
-  (post.first == post.at or rules.knows(relief, post.first))
-    and (post.last == post.at or rules.knows(relief, post.last))
-    and (post.first < post.last or rules.knows(relief, post.at))
 }
 
 // The search may move someone for less than a second, since that can lead to a larger gain, as when
@@ -194,78 +174,6 @@ fn trimmed(post: Post, relief: Relief) -> Post? {
   while last > post.at and not relief.knows(last) { last -= 1 }
   if first == last and not relief.knows(post.at) { return none }
   Post { at: post.at, first, last }
-}
-
-// What a station does by itself with no help, over all of the trial runs.
-data Need { station: Size, calls: Int, stopped_ms: Int = 0 }
-
-// Returns the stations that call for help. Each is tried by itself, since one station's stops let
-// the others catch up, and so hide their need.
-fn station_needs(shift: Shift, seed: Int) -> List<Need> {
-  var needs = List<Need>()
-  for index, station in shift.line.stations {
-    line = Line { ..shift.line, stations: [station], relief: [] }
-    runs = trials.runs(Shift { line, cars: copy shift.cars, posts: [] }, seed)
-    calls = runs.sum(run => run.calls.size)
-    stopped_ms = runs.sum(run => run.stopped_ms())
-    if calls > 0 { needs.push(Need { station: index, calls, stopped_ms }) }
-  }
-
-  needs
-}
-
-// Gives each relief worker a stretch of her own, with about an equal share of the calls, and posts
-// her at the busiest station there that she knows. Those that she doesn't are left for the others.
-fn with_line_divided(shift: Shift, needs: [Need]) -> Shift {
-  claim new_posts_suit(result, shift)
-
-  people = shift.line.relief
-  var divided = shift, rest = copy needs, free = present(shift.line)
-  loop {
-    rest.retain(need => free.any(relief => people[relief].knows(need.station)))
-    stretch = rest[..fair_share(rest, free.size)]
-
-    // Of those who could take it, it goes to the one who's of least use further down the line.
-    relief = free
-        .filter(each => not known_to(people[each], stretch).is_empty())
-        .min_by(each => known_to(people[each], rest[stretch.size..]).sum(need => need.calls))
-      else break
-    hers = known_to(people[relief], stretch)
-    busiest = hers.max_by(need => need.calls) else panic("she knows one")
-    divided.posts[relief] = Post {
-      at: busiest.station,
-      first: hers[0].station,
-      last: hers[hers.size - 1].station,
-    }
-
-    rest.retain(need => not hers.has(need))
-    free.retain(other => other != relief)
-  }
-
-  divided
-}
-
-// The relief workers who aren't absent for the whole shift.
-fn present(line: Line) -> List<Size> {
-  List
-    .filled_by(line.relief.size, relief => Size(relief))
-    .filter(relief => not line.relief[relief].has_to_go(0))
-}
-
-fn known_to(relief: Relief, needs: [Need]) -> List<Need> {
-  needs.filter(need => relief.knows(need.station))
-}
-
-// How many of these stations the first of several people takes. She leaves one for each of the
-// others.
-fn fair_share(needs: [Need], people: Int) -> Int {
-  total = needs.sum(need => need.calls)
-  var size = min(1, needs.size)
-  while size + people <= needs.size and needs[..size].sum(need => need.calls) * people < total {
-    size += 1
-  }
-
-  size
 }
 
 // She may stand at any of the callers, and covers one or all of those that she knows.

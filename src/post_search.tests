@@ -93,21 +93,6 @@ test "a move that saves too little doesn't hide someone else's that saves enough
   expect posts_for([busy, overrun("B", "1.3"), relief], "P") == ["at A", "at A, to B"]
 }
 
-test "the line is divided by its calls, with a station for everyone while they last" {
-  shift = shift_of("{roof}\n{ana}\nrelief Beto: walk 1 m/s", "P")
-  needs = [(1, 2), (2, 5), (4, 3), (7, 4)].map(((station, calls)) => Need { station, calls })
-  expect with_line_divided(shift, needs).posts
-    == [Post { at: 2, first: 1, last: 2 }, Post { at: 7, first: 4, last: 7 }]
-  expect with_line_divided(shift, needs[..2]).posts.map(post => post?.at) == [1, 2]
-  expect with_line_divided(shift, needs[..1]).posts.map(post => post?.at) == [1, none]
-}
-
-test "someone who is absent gets no stretch" {
-  shift = shift_of("{roof}\n{ana}, until 0 min\nrelief Beto: walk 1 m/s, until 9 min", "P")
-  needs = [(1, 2), (2, 5), (4, 3)].map(((station, calls)) => Need { station, calls })
-  expect with_line_divided(shift, needs).posts == [none, Post { at: 2, first: 1, last: 4 }]
-}
-
 test "someone who is absent isn't moved, and makes no difference to the others' posts" (seed: Int) {
   sampling = Sampling { seed, runs: 1 }
   var shift = contested_shift(seed)
@@ -124,14 +109,6 @@ test "she's posted for the stops that come before she goes" {
   expect posts_for([roof, far, glass, slow]) == ["at Glass"]
   expect posts_for([roof, far, glass, "{slow}, until 10 min"]) == ["at Roof"]
   expect posts_for([roof, far, glass, "{slow}, until 1 min"]) == ["no post"]
-}
-
-test "a stretch's stations that she doesn't know go to someone else, or to nobody" {
-  stations = ["A", "B", "C", "D", "E"].map(name => overrun(name, "1")).join("\n")
-  relief = "{ana}, knows A, knows C\nrelief Beto: walk 1 m/s, knows B, knows D"
-  needs = List.filled_by(5, station => Need { station, calls: if station == 3 { 5 } else { 1 } })
-  expect with_line_divided(shift_of("{stations}\n{relief}", "P"), needs).posts
-    == [Post { at: 0, first: 0, last: 2 }, Post { at: 3, first: 1, last: 3 }]
 }
 
 // The gaps keep one station's stop from giving the next time to catch up.

@@ -12,7 +12,8 @@ pub fn Shift.relief_home(self, relief: Size) -> Int {
 
 pub fn Shift.with_cars(self, cars: [Car]) -> Shift { Shift { line: @line, cars, posts: @posts } }
 
-// The other stations stay on the line, so that this one's tasks keep their luck.
+// The other stations stay on the line, so that this one's tasks keep their luck. `station_needs`
+// tries a station by itself with other luck, so neither way can replace the other.
 pub fn Shift.with_tasks_only_at(self, station: Size) -> Shift {
   var alone = self
   for index, edit other in alone.line.stations {
