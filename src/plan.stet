@@ -1,6 +1,6 @@
 // The recommendation: posts for the relief workers, and then swaps for the stops that remain.
 import ./forecast { Forecast, Sampling, least_saving_ms }
-import ./post_search { improve_posts }
+import ./post_choice { improve_posts }
 import ./resequencing { Resequencing, SwapLimits }
 import ./shift { Shift }
 import ./swap_search { changes_the_work, promising_swaps, swaps_to_try }

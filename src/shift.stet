@@ -12,6 +12,17 @@ pub fn Shift.relief_home(self, relief: Size) -> Int {
 
 pub fn Shift.with_cars(self, cars: [Car]) -> Shift { Shift { line: @line, cars, posts: @posts } }
 
+pub fn with_post(shift: Shift, relief: Size, post: Post?) -> Shift {
+  // Her post changes, and nothing else does.
+  claim result.line == shift.line and result.cars == shift.cars
+  claim result.posts.size == shift.posts.size and result.posts[relief] == post
+  claim every other, kept in shift.posts { other == relief or result.posts[other] == kept }
+
+  var changed = shift
+  changed.posts[relief] = post
+  changed
+}
+
 // The other stations stay on the line, so that this one's tasks keep their luck. `station_needs`
 // tries a station by itself with other luck, so neither way can replace the other.
 pub fn Shift.with_tasks_only_at(self, station: Size) -> Shift {
