@@ -1,6 +1,6 @@
 // Decides which of the posts that the search finds are worth recommending. Nobody is moved for less
 // than a second a shift.
-import ./forecast { Forecast }
+import ./forecast { Forecast, least_saving_ms }
 import ./line { Post }
 import ./needs { station_needs }
 import ./post_rules { differs_only_in_posts, new_posts_suit }
@@ -32,7 +32,8 @@ pub fn improve_posts(entered: Forecast) -> Forecast {
   if kept.stopped_ms() <= found.stopped_ms() { return kept }
 
   // The small moves may have shared out a gain that one person could have had alone.
-  retried = without_small_moves(move_in_turn(kept, needs, allows_small_moves: false), entered)
+  large_moves = move_in_turn(kept, needs, least_saving_ms * entered.sampling.runs)
+  retried = without_small_moves(large_moves, entered)
   if retried.stopped_ms() < kept.stopped_ms() { retried } else { kept }
 }
 
