@@ -118,23 +118,22 @@ fn car_keeps_the_order(shift: Shift, on_car: [Work]) -> Bool {
 fn is_her_station(shift: Shift, work: Work) -> Bool {
   claim result == rules.keeps_to_her_post(shift, work)
 
-  relief = work.person - shift.line.stations.size
-  if relief < 0 { return work.person == work.station }
+  relief = shift.line.relief_index(work.person) else return work.person == work.station
   shift.posts[relief] is some(post) and post.covers(work.station)
 }
 
 fn is_trained(shift: Shift, work: Work) -> Bool {
   claim result == rules.knows_the_station(shift, work)
 
-  relief = work.person - shift.line.stations.size
-  relief < 0 or shift.line.relief[relief].knows(work.station)
+  relief = shift.line.relief_index(work.person) else return true
+  shift.line.relief[relief].knows(work.station)
 }
 
 fn is_too_late(shift: Shift, work: Work) -> Bool {
   claim result == not rules.begins_before_she_goes(shift, work)
 
-  relief = work.person - shift.line.stations.size
-  relief >= 0 and shift.line.relief[relief].has_to_go(work.began)
+  relief = shift.line.relief_index(work.person) else return false
+  shift.line.relief[relief].has_to_go(work.began)
 }
 
 fn is_too_fast(shift: Shift, work: Work) -> Bool {

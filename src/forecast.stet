@@ -103,8 +103,9 @@ fn Forecast.add(edit self, run: Run) {
 
   var helped = Set<(Size, Size)>()
   for work in run.log {
+    index = @shift.line.relief_index(work.person) else panic("only relief work is kept")
     if helped.add((work.station, work.job.slot)) { @stations[work.station].cars_helped += 1 }
-    edit relief = @relief[work.person - @stations.size]
+    edit relief = @relief[index]
     relief.tasks += 1
     relief.worked_ms += work.ended - work.began
   }

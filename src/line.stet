@@ -81,3 +81,10 @@ pub data Line {
   stations: List<Station>,
   relief: List<Relief>,
 }
+
+// In a run, everyone has a number. Each station's worker has the station's, and the relief workers
+// follow in the order that they're listed.
+pub fn Line.person_number(self, relief: Size) -> Size { @stations.size + relief }
+
+// Which relief worker has this number. It's none for a station's worker.
+pub fn Line.relief_index(self, person: Size) -> Size? { Size.of(person - @stations.size) }

@@ -14,7 +14,7 @@ pub data Stop { station: Size, slot: Size, at: Int, ms: Int }
 // A worker's call for help with one car.
 pub data Call { station: Size, slot: Size }
 
-// A job that was done. The stations' workers are numbered first, and then the relief workers.
+// A job that was done. `Line.person_number` says how people are numbered.
 pub data Work { person: Size, station: Size, job: Job, began: Int, ended: Int }
 
 pub fn Work.is_relief(self) -> Bool { @person != @station }
@@ -122,7 +122,8 @@ fn Floor.has_waiting_job(self, visit: Visit) -> Bool {
 }
 
 fn Floor.until_ms(self, person: Size) -> Int {
-  @shift.line.relief.get(person - @shift.line.stations.size)?.until_ms else never_ms
+  relief = @shift.line.relief_index(person) else return never_ms
+  @shift.line.relief[relief].until_ms else never_ms
 }
 
 // The first car that still has a task for this station's worker to begin.
@@ -332,7 +333,7 @@ fn Floor.nearest_free_relief(self, visit: Visit) -> Size? {
 
   var nearest: Size? = none, soonest = never_ms
   for index, post in @shift.posts {
-    person = @shift.line.stations.size + index
+    person = @shift.line.person_number(index)
     if post is some(zone)
         and zone.covers(visit.station)
         and @people[person].activity is :idle

@@ -102,11 +102,11 @@ fn bar(passage: Passage, station: Station, history: History) -> Text {
 fn remarks(passage: Passage, shift: Shift, station: Size) -> Text {
   var said = List<Text>()
   if passage.has_call { said.push("calls") }
-  if passage.work.first_where(work => work.is_relief()) is some(help) {
-    name = shift.line.relief[help.person - shift.line.stations.size].name
-    said.push(
-      "{name} takes {passage.work.count(work => work.is_relief()).with_noun("task", "tasks")}"
-    )
+
+  // Only one relief worker comes to a car, so this has her once for each task that she took.
+  helpers = passage.work.filter_map(work => shift.line.relief_index(work.person))
+  if helpers.first() is some(relief) {
+    said.push("{shift.line.relief[relief].name} takes {helpers.size.with_noun("task", "tasks")}")
   }
 
   if passage.stop is some(stop) {
