@@ -1,7 +1,7 @@
 // Steps a shift from one event to the next: someone meets a car, finishes a task or has to go, or
 // an unfinished car reaches the margin or the end of a station.
 import ./agenda { Agenda }
-import ./line { conveyor_pace }
+import ./line { Relief, conveyor_pace }
 import ./luck { Luck }
 import ./motion { Conveyor }
 import ./person { Person, Visit, never_ms }
@@ -121,9 +121,8 @@ fn Floor.has_waiting_job(self, visit: Visit) -> Bool {
   @waiting_jobs(visit.station).first_where(job => job.slot >= visit.slot)?.slot == visit.slot
 }
 
-fn Floor.until_ms(self, person: Size) -> Int {
-  relief = @shift.line.relief_index(person) else return never_ms
-  @shift.line.relief[relief].until_ms else never_ms
+fn Floor.relief(self, helper: Size) -> read Relief {
+  @shift.line.relief[@shift.line.relief_index(helper) else panic("she's a relief worker")]
 }
 
 // The first car that still has a task for this station's worker to begin.
@@ -160,54 +159,94 @@ fn Floor.act(edit self) {
   @answer_calls()
 }
 
-// Someone has met her car, ended a task on it, or has to go. A relief worker who was already
-// waiting there picks before the worker does.
+// Someone has met her car, ended a task on it, or has to go.
 fn Floor.take_turn(edit self, person: Size) {
   visit = @people[person].visit() else panic("an idle person is never due")
-  if @call_for(visit)?.helper is some(helper) and @people[helper].activity is :waiting(_) {
-    @pick_job(helper, visit)
-  }
-
-  @pick_job(person, visit)
+  if person == visit.station { @take_worker_turn(visit) } else { @take_relief_turn(person, visit) }
 }
 
-// Sends someone to a car, or else home.
+// Sends someone to a car, or else home. A relief worker only goes to a car by `send_relief`.
 fn Floor.send(edit self, person: Size, to: Visit?) {
-  require to is none or @conveyor.now < @until_ms(person)
-
   match to {
     some(visit) => @people[person].go_to(visit, @conveyor)
     none => @people[person].go_home(@conveyor)
   }
 
-  @dues.set(person, if to is none { never_ms } else { min(@people[person].due, @until_ms(person)) })
+  @dues.set(person, @people[person].due)
   @deadlines.set(person, to?.deadline else never_ms)
+}
+
+fn Floor.send_relief(edit self, helper: Size, visit: Visit) {
+  require not @relief(helper).has_to_go(@conveyor.now)
+
+  @send(helper, visit)
+  @schedule_relief_turn(helper)
+}
+
+// While she's walking or waiting, her next turn comes early if she has to go.
+fn Floor.schedule_relief_turn(edit self, helper: Size) {
+  @dues.set(helper, min(@people[helper].due, @relief(helper).until_ms else never_ms))
 }
 
 // Sends a station's worker to her next car.
 fn Floor.send_on(edit self, station: Size) { @send(station, @next_visit(station)) }
 
-// Gives someone who is beside her car the first job that's ready there. If there's none, a worker
-// leaves the rest to the relief worker, who stays while the car has a task for her, or until she
-// has to go. A worker with an earlier car to go back to begins nothing more here.
-fn Floor.pick_job(edit self, person: Size, visit: Visit) {
-  is_worker = person == visit.station
-  if not is_worker and @conveyor.now >= @until_ms(person) {
-    @send(person, none)
-    @hand_back(visit)
-  } else if is_worker and @has_earlier_car(visit) {
+// A worker who is beside her car begins the first job that's ready there, unless she has an earlier
+// car to go back to. She never waits for a job, but leaves those that aren't ready to her helper.
+fn Floor.take_worker_turn(edit self, visit: Visit) {
+  // A relief worker who was already waiting there picks first.
+  if @call_for(visit)?.helper is some(helper) and @people[helper].activity is :waiting(_) {
+    @take_relief_turn(helper, visit)
+  }
+
+  if @has_earlier_car(visit) {
     @margins.set(visit.station, never_ms)
     @send_on(visit.station)
-  } else if @find_ready_job(person, visit) is some(index) {
-    @begin_job(person, visit, index)
-  } else if is_worker {
+  } else if @find_ready_job(visit.station, visit) is some(index) {
+    @begin_worker_job(visit, index)
+  } else {
     if @has_waiting_job(visit) { @left_cars.push(visit) }
     @send_on(visit.station)
-  } else if @has_waiting_job(visit) {
-    @people[person].wait(@conveyor)
-    @dues.set(person, @until_ms(person))
+  }
+}
+
+// As she begins a job, she decides whether to call for help with the rest of the car.
+fn Floor.begin_worker_job(edit self, visit: Visit, index: Size) {
+  is_behind = @is_behind(visit)
+  @begin_job(visit.station, visit, index)
+  if not @has_waiting_job(visit) {
+    @margins.set(visit.station, never_ms)
+    @close_call(visit)
+  } else if is_behind {
+    @open_call(visit)
   } else {
-    @send(person, none)
+    @watch_margin(visit)
+  }
+}
+
+// Has her call if the task in her hands runs long, and carries her to the margin. Most end short of
+// it even if the line keeps moving, and needn't be watched. Nor need a car that she has called for.
+fn Floor.watch_margin(edit self, visit: Visit) {
+  at = visit.deadline - @shift.line.margin / conveyor_pace
+  task_ms = @people[visit.station].due - @conveyor.now
+  if @conveyor.moved_ms + task_ms > at and @call_for(visit) is none {
+    @margins.set(visit.station, at)
+  }
+}
+
+// A relief worker stays with her car while it has a job to begin, or until she has to go.
+fn Floor.take_relief_turn(edit self, helper: Size, visit: Visit) {
+  if @relief(helper).has_to_go(@conveyor.now) {
+    @send(helper, none)
+    @hand_back(visit)
+  } else if not @has_waiting_job(visit) {
+    @send(helper, none)
+  } else if @find_ready_job(helper, visit) is some(index) {
+    @begin_job(helper, visit, index)
+    if not @has_waiting_job(visit) { @close_call(visit) }
+  } else {
+    @people[helper].wait(@conveyor)
+    @schedule_relief_turn(helper)
   }
 }
 
@@ -247,8 +286,8 @@ fn Floor.find_ready_job(self, person: Size, visit: Visit) -> Size? {
   none
 }
 
+// Sets someone to work on the job at this position among the station's waiting jobs.
 fn Floor.begin_job(edit self, person: Size, visit: Visit, index: Size) {
-  is_behind = person == visit.station and @is_behind(visit)
   station = visit.station
   job = @waiting_jobs(station)[index]
 
@@ -263,19 +302,6 @@ fn Floor.begin_job(edit self, person: Size, visit: Visit, index: Size) {
   @dues.set(person, @people[person].due)
   if @keeps_log {
     @run.log.push(Work { person, station, job, began: @conveyor.now, ended: @conveyor.now + ms })
-  }
-
-  if not @has_waiting_job(visit) {
-    // Its worker may have left this car, and be watching for the margin on another.
-    if person == station { @margins.set(station, never_ms) }
-    @close_call(visit)
-  } else if is_behind {
-    @open_call(visit)
-  } else if person == station {
-    // Most tasks end short of the margin even if the line keeps moving, and needn't be watched.
-    // Nor need a car that she has called for.
-    at = visit.deadline - @shift.line.margin / conveyor_pace
-    if @conveyor.moved_ms + ms > at and @call_for(visit) is none { @margins.set(station, at) }
   }
 }
 
@@ -320,7 +346,7 @@ fn Floor.answer_calls(edit self) {
     if call.helper is not none { continue }
     helper = @nearest_free_relief(call.visit) else continue
     @open_calls[index].helper = helper
-    @send(helper, call.visit)
+    @send_relief(helper, call.visit)
   }
 }
 
@@ -355,12 +381,7 @@ fn Floor.pass_to_next_event(edit self) -> Bool {
   room_ms = deadline - @conveyor.moved_ms
   was_moving = @conveyor.is_moving
   @conveyor.is_moving = room_ms > 0
-  if @conveyor.is_moving != was_moving {
-    // Everyone who is heading for a car will now meet it at a different time.
-    for person in 0..@people.size {
-      if @people[person].activity is :meeting(visit) { @send(person, visit) }
-    }
-  }
+  if @conveyor.is_moving != was_moving { @reschedule_meetings() }
 
   due = @dues.earliest().at
   if @conveyor.is_moving {
@@ -374,6 +395,14 @@ fn Floor.pass_to_next_event(edit self) -> Bool {
   }
 
   true
+}
+
+// Once the line stops or starts, everyone who is heading for a car will meet it at another time.
+fn Floor.reschedule_meetings(edit self) {
+  for person in 0..@people.size {
+    :meeting(visit) = @people[person].activity else continue
+    if person == visit.station { @send(person, visit) } else { @send_relief(person, visit) }
+  }
 }
 
 // The unfinished car that's holding the line. If there are several, it's the furthest upstream.
