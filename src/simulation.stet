@@ -1,5 +1,8 @@
 // Steps a shift from one event to the next: someone meets a car, finishes a task or has to go, or
-// an unfinished car reaches the margin or the end of a station.
+// an unfinished car reaches the margin or the end of a station. This file has the clock, and what
+// everyone does alike. Each kind of person has a part of her own.
+part simulation/worker, simulation/relief
+
 import ./agenda { Agenda }
 import ./line { Relief, conveyor_pace }
 import ./luck { Luck }
@@ -121,26 +124,6 @@ fn Floor.has_waiting_job(self, visit: Visit) -> Bool {
   @waiting_jobs(visit.station).first_where(job => job.slot >= visit.slot)?.slot == visit.slot
 }
 
-fn Floor.relief(self, helper: Size) -> read Relief {
-  @shift.line.relief[@shift.line.relief_index(helper) else panic("she's a relief worker")]
-}
-
-// The first car that still has a task for this station's worker to begin.
-fn Floor.next_visit(self, station: Size) -> Visit? {
-  slot = (try @waiting_jobs(station).first_where(job => {
-    not @left_cars.any(left => left.station == station and left.slot == job.slot)
-  })).slot
-
-  bounds = @shift.line.stations[station]
-  Visit { station, slot, start: bounds.start, deadline: @conveyor.moved_ms_at(slot, bounds.end) }
-}
-
-// Whether a worker has a car to go back to. The first test is quick, and nearly always settles it.
-fn Floor.has_earlier_car(self, visit: Visit) -> Bool {
-  first = @waiting_jobs(visit.station).first() else return false
-  first.slot < visit.slot and @next_visit(visit.station) is some(next) and next.slot < visit.slot
-}
-
 // Does all that's due at this moment. Workers take their turns from upstream down, which puts their
 // calls in that order, and one whose task ends just at the margin begins the next first.
 fn Floor.act(edit self) {
@@ -174,95 +157,6 @@ fn Floor.send(edit self, person: Size, to: Visit?) {
 
   @dues.set(person, @people[person].due)
   @deadlines.set(person, to?.deadline else never_ms)
-}
-
-fn Floor.send_relief(edit self, helper: Size, visit: Visit) {
-  require not @relief(helper).has_to_go(@conveyor.now)
-
-  @send(helper, visit)
-  @schedule_relief_turn(helper)
-}
-
-// While she's walking or waiting, her next turn comes early if she has to go.
-fn Floor.schedule_relief_turn(edit self, helper: Size) {
-  @dues.set(helper, min(@people[helper].due, @relief(helper).until_ms else never_ms))
-}
-
-// Sends a station's worker to her next car.
-fn Floor.send_on(edit self, station: Size) { @send(station, @next_visit(station)) }
-
-// A worker who is beside her car begins the first job that's ready there, unless she has an earlier
-// car to go back to. She never waits for a job, but leaves those that aren't ready to her helper.
-fn Floor.take_worker_turn(edit self, visit: Visit) {
-  // A relief worker who was already waiting there picks first.
-  if @call_for(visit)?.helper is some(helper) and @people[helper].activity is :waiting(_) {
-    @take_relief_turn(helper, visit)
-  }
-
-  if @has_earlier_car(visit) {
-    @margins.set(visit.station, never_ms)
-    @send_on(visit.station)
-  } else if @find_ready_job(visit.station, visit) is some(index) {
-    @begin_worker_job(visit, index)
-  } else {
-    if @has_waiting_job(visit) { @left_cars.push(visit) }
-    @send_on(visit.station)
-  }
-}
-
-// As she begins a job, she decides whether to call for help with the rest of the car.
-fn Floor.begin_worker_job(edit self, visit: Visit, index: Size) {
-  is_behind = @is_behind(visit)
-  @begin_job(visit.station, visit, index)
-  if not @has_waiting_job(visit) {
-    @margins.set(visit.station, never_ms)
-    @close_call(visit)
-  } else if is_behind {
-    @open_call(visit)
-  } else {
-    @watch_margin(visit)
-  }
-}
-
-// Has her call if the task in her hands runs long, and carries her to the margin. Most end short of
-// it even if the line keeps moving, and needn't be watched. Nor need a car that she has called for.
-fn Floor.watch_margin(edit self, visit: Visit) {
-  at = visit.deadline - @shift.line.margin / conveyor_pace
-  task_ms = @people[visit.station].due - @conveyor.now
-  if @conveyor.moved_ms + task_ms > at and @call_for(visit) is none {
-    @margins.set(visit.station, at)
-  }
-}
-
-// A relief worker stays with her car while it has a job to begin, or until she has to go.
-fn Floor.take_relief_turn(edit self, helper: Size, visit: Visit) {
-  if @relief(helper).has_to_go(@conveyor.now) {
-    @send(helper, none)
-    @hand_back(visit)
-  } else if not @has_waiting_job(visit) {
-    @send(helper, none)
-  } else if @find_ready_job(helper, visit) is some(index) {
-    @begin_job(helper, visit, index)
-    if not @has_waiting_job(visit) { @close_call(visit) }
-  } else {
-    @people[helper].wait(@conveyor)
-    @schedule_relief_turn(helper)
-  }
-}
-
-// If this car's worker had left it to the relief worker who has just gone, she has to come back. It
-// can stop the line while she finishes a task on another.
-fn Floor.hand_back(edit self, visit: Visit) {
-  if not @left_cars.has(visit) { return }
-
-  @left_cars.retain(left => left != visit)
-  station = visit.station
-  if @people[station].activity is :working(current, _) {
-    next = @next_visit(station) else panic("she has this car to do")
-    @deadlines.set(station, min(current.deadline, next.deadline))
-  } else {
-    @send_on(station)
-  }
 }
 
 // Returns a position among the station's waiting jobs. It's enough to find the first that isn't
@@ -305,29 +199,8 @@ fn Floor.begin_job(edit self, person: Size, visit: Visit, index: Size) {
   }
 }
 
-// Whether a car's waiting jobs would carry one person too far. A worker goes by the standard times,
-// since she can't know her luck.
-fn Floor.is_behind(self, visit: Visit) -> Bool {
-  station = @shift.line.stations[visit.station]
-  var finish = @conveyor.place_of(visit.slot)
-  for job in @waiting_jobs(visit.station) {
-    if job.slot < visit.slot { continue }
-    if job.slot > visit.slot { break }
-    finish += station.tasks[job.task].standard_ms * conveyor_pace
-  }
-
-  finish > station.end - @shift.line.margin
-}
-
 fn Floor.call_for(self, visit: Visit) -> OpenCall? {
   @open_calls.first_where(call => call.visit == visit)
-}
-
-fn Floor.open_call(edit self, visit: Visit) {
-  @margins.set(visit.station, never_ms)
-  if @call_for(visit) is not none { return }
-  @open_calls.push(OpenCall { visit })
-  @run.calls.push(Call { station: visit.station, slot: visit.slot })
 }
 
 // Whoever is still on her way to the car turns away, as there's nothing left for her to take.
@@ -338,39 +211,6 @@ fn Floor.close_call(edit self, visit: Visit) {
 
   @left_cars.retain(left => left != visit)
   if @people[visit.station].activity == :meeting(visit) { @send_on(visit.station) }
-}
-
-fn Floor.answer_calls(edit self) {
-  for index in 0..@open_calls.size {
-    call = @open_calls[index]
-    if call.helper is not none { continue }
-    helper = @nearest_free_relief(call.visit) else continue
-    @open_calls[index].helper = helper
-    @send_relief(helper, call.visit)
-  }
-}
-
-fn Floor.nearest_free_relief(self, visit: Visit) -> Size? {
-  // A call is never given to someone at or after her `until`.
-  claim if result is some(person) {
-    @shift.line.relief.get(person - @shift.line.stations.size) is some(relief)
-      and rules.is_still_there(relief, @conveyor.now)
-  }
-
-  var nearest: Size? = none, soonest = never_ms
-  for index, post in @shift.posts {
-    person = @shift.line.person_number(index)
-    if post is some(zone)
-        and zone.covers(visit.station)
-        and @people[person].activity is :idle
-        and @shift.line.relief[index].knows(visit.station)
-        and not @shift.line.relief[index].has_to_go(@conveyor.now) {
-      arrival = @people[person].arrival(visit, @conveyor)
-      if arrival < soonest { (nearest, soonest) = (person, arrival) }
-    }
-  }
-
-  nearest
 }
 
 // Stops or starts the line, and lets time pass. Returns false once all of the work is done.
