@@ -16,6 +16,8 @@ pub fn Agenda.new(people: Size) -> Agenda {
 // A tie goes to the person with the lowest number.
 pub fn Agenda.earliest(self) -> Appointment { @nodes[1] }
 
+pub fn Agenda.time_for(self, person: Size) -> Int { @nodes[@nodes.size / 2 + person].at }
+
 pub fn Agenda.set(edit self, person: Size, at: Int) {
   var node = @nodes.size / 2 + person
   if @nodes[node].at == at { return }

@@ -43,6 +43,13 @@ pub fn Simulator.new(shift: Shift, seed: Int) -> Simulator {
 pub fn Simulator.run(self, number: Int, keeps_log: Bool = false) -> Run {
   claim every work in result.log { takes_its_drawn_time(@shift, @seed, number, work) }
 
+  var floor = @start(number, keeps_log)
+  while floor.pass_to_next_event() { floor.act() }
+  take floor.run
+}
+
+// The floor as the first car enters the line.
+fn Simulator.start(self, number: Int, keeps_log: Bool) -> Floor {
   line = @shift.line
   var people = line.stations.map(station => Person(station.pace, station.start))
   for index, relief in line.relief { people.push(Person(relief.pace, @shift.relief_home(index))) }
@@ -61,8 +68,7 @@ pub fn Simulator.run(self, number: Int, keeps_log: Bool = false) -> Run {
   }
 
   for station in 0..line.stations.size { floor.send_on(station) }
-  while floor.pass_to_next_event() { floor.act() }
-  take floor.run
+  floor
 }
 
 // A job's time follows its car's id, and not the car's slot or who does the work.
@@ -107,7 +113,7 @@ type Floor {
   conveyor: Conveyor,
   people: List<Person>,
   dues: Agenda,                     // each person's `due`, or when she has to give up her car
-  deadlines: Agenda,                // the deadline of the first car that each person has to finish
+  deadlines: Agenda,                // the deadline of each person's `first_car_to_finish`
   margins: Agenda,                  // the `moved_ms` at which each worker calls, if still busy
   jobs_begun: List<Int>,            // for each station
   open_calls: List<OpenCall> = [],  // oldest first
@@ -246,9 +252,21 @@ fn Floor.reschedule_meetings(edit self) {
 }
 
 // The unfinished car that's holding the line. If there are several, it's the furthest upstream.
-// One that has been handed back is missed until its worker sets off for it, but only the last
-// answer in a stop is kept.
 fn Floor.car_at_boundary(self) -> Visit {
-  visits = @people.filter_map(person => person.visit())
-  visits.min_by(visit => (visit.deadline, visit.station)) else panic("a car is holding the line")
+  var held: Visit? = none
+  for person in 0..@people.size {
+    if @deadlines.time_for(person) != @conveyor.moved_ms { continue }
+
+    car = @first_car_to_finish(person)
+    if held is some(other) and other.station <= car.station { continue }
+    held = car
+  }
+
+  held else panic("a car is holding the line")
+}
+
+// The one that she's on or heading for, unless she's a worker with an earlier one to go back to.
+fn Floor.first_car_to_finish(self, person: Size) -> Visit {
+  visit = @people[person].visit() else panic("she has a car")
+  if person == visit.station { @earlier_car(visit) else visit } else { visit }
 }

@@ -301,6 +301,28 @@ test "a worker who has to come back still calls once for any car that carries he
   }
 }
 
+test "at each step of a stop, it's put down to the first car that's holding the line" (seed: Int) {
+  for shift in shifts_with_departures(seed) {
+    simulator = Simulator(shift, seed)
+    log = simulator.run(1, keeps_log: true).log
+    var floor = simulator.start(1, keeps_log: false), step_began = 0
+    while floor.pass_to_next_event() {
+      if not floor.conveyor.is_moving {
+        holding = log.filter(work => {
+          work.ended > step_began
+            and floor.conveyor.place_of(work.job.slot) == shift.line.stations[work.station].end
+        })
+
+        named = floor.run.stops.last().map(stop => (stop.station, stop.slot))
+        expect named == holding.map(work => (work.station, work.job.slot)).min()
+      }
+
+      step_began = floor.conveyor.now
+      floor.act()
+    }
+  }
+}
+
 test "until the first relief worker has to go, nothing is different" (seed: Int) {
   for shift in shifts_with_departures(seed) {
     first_ms = shift.line.relief.filter_map(relief => relief.until_ms).min() else continue

@@ -9,7 +9,7 @@ fn Floor.take_worker_turn(edit self, visit: Visit) {
     @take_relief_turn(helper, visit)
   }
 
-  if @has_earlier_car(visit) {
+  if @earlier_car(visit) is not none {
     @margins.set(visit.station, never_ms)
     @send_on(visit.station)
   } else if @find_ready_job(visit.station, visit) is some(index) {
@@ -78,10 +78,14 @@ fn Floor.next_visit(self, station: Size) -> Visit? {
   Visit { station, slot, start: bounds.start, deadline: @conveyor.moved_ms_at(slot, bounds.end) }
 }
 
-// Whether a worker has a car to go back to. The first test is quick, and nearly always settles it.
-fn Floor.has_earlier_car(self, visit: Visit) -> Bool {
-  first = @waiting_jobs(visit.station).first() else return false
-  first.slot < visit.slot and @next_visit(visit.station) is some(next) and next.slot < visit.slot
+// The car that a worker has to go back to from this one, if one has been handed back to her. The
+// first test is quick, and nearly always settles it.
+fn Floor.earlier_car(self, visit: Visit) -> Visit? {
+  first = try @waiting_jobs(visit.station).first()
+  if first.slot >= visit.slot { return none }
+
+  next = try @next_visit(visit.station)
+  if next.slot < visit.slot { next } else { none }
 }
 
 // If this car's worker had left it to the relief worker who has just gone, she has to come back. It
@@ -91,9 +95,8 @@ fn Floor.hand_back(edit self, visit: Visit) {
 
   @left_cars.retain(left => left != visit)
   station = visit.station
-  if @people[station].activity is :working(current, _) {
-    next = @next_visit(station) else panic("she has this car to do")
-    @deadlines.set(station, min(current.deadline, next.deadline))
+  if @people[station].activity is :working(_, _) {
+    @deadlines.set(station, @first_car_to_finish(station).deadline)
   } else {
     @send_on(station)
   }
