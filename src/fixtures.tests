@@ -5,11 +5,13 @@ import ./line_file
 import ./shift { Shift }
 import ./simulation { Simulator }
 
-// Builds a shift on a line that moves 0.1 m/s, with a car each minute. `sequence` has a letter for
-// each car: S for a sunroof and P for a plain one, in lower case if it's locked.
+// The line file for a line that moves 0.1 m/s, with a car each minute.
+pub fn line_of(entries: Str, variation: Int = 0) -> Text {
+  "line: cycle 60 s, spacing 6 m, variation {variation}%\noptions: sunroof\n{entries}"
+}
+
 pub fn shift_of(entries: Str, sequence: Str, variation: Int = 0) -> Shift {
-  header = "line: cycle 60 s, spacing 6 m, variation {variation}%\noptions: sunroof"
-  read_shift("{header}\n{entries}", cars_csv(sequence))
+  read_shift(line_of(entries, variation), cars_csv(sequence))
 }
 
 pub fn read_shift(line_text: Str, cars_text: Str) -> Shift {
@@ -18,6 +20,7 @@ pub fn read_shift(line_text: Str, cars_text: Str) -> Shift {
   Shift { line: file.line, cars: sequence, posts: file.posts }
 }
 
+// A letter for each car: S for a sunroof and P for a plain one, in lower case if it's locked.
 pub fn cars_csv(sequence: Str) -> Text {
   var text = "car,options,locked\n"
   for slot, letter in sequence.bytes {
@@ -37,6 +40,11 @@ pub fn numbered_cars(count: Size, options: fn(Int) -> Text, locked: [Int] = []) 
   }
 
   text
+}
+
+// The lines of a printed plan that say where to train someone.
+pub fn training_advice(report: Str) -> List<Text> {
+  report.lines().filter(line => line.starts_with("No relief worker knows")).map(line => copy line)
 }
 
 // A sunroof takes 70 s and the walk back 5 s, so each one carries the worker 15 s downstream. A car

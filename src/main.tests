@@ -1,13 +1,11 @@
 // These tests run the real main on a simulated machine.
-import server/scenarios { CommandResult, read_file_bytes, run_command, write_file }
-import ./fixtures { cars_csv, numbered_cars, roof, shift_of }
+import server/scenarios { CommandResult, run_command }
+import ./fixtures { cars_csv, line_of, numbered_cars, roof, shift_of, training_advice }
 import ./wording
 
-const line_text = """
-  line: cycle 60 s, spacing 6 m, variation 0%
-  options: sunroof
-  {roof}
-  """
+const roof_line = line_of(roof)
+const posted_line = "{roof_line}\nrelief Ana: walk 1.4 m/s, at Roof"
+const three_sunroofs = cars_csv("sSSPPP")
 
 // Roof loses 5 s on a sunroof, and 10 s on each that follows it. If Ana helps there, Glass loses
 // 10 s on the third in a row, and 15 s on the fourth.
@@ -22,20 +20,14 @@ const two_stations = """
   relief Ana: walk 1.4 m/s
   """
 
-fn with_files(scene: fn()) {
-  scenarios.run(
-    main,
-    autostart: false,
-    files: [
-      ("line", line_text),
-      ("posted", "{line_text}\nrelief Ana: walk 1.4 m/s, at Roof"),
-      ("varied", line_text.replace("variation 0%", "variation 3%")),
-      ("two", two_stations),
-      ("cars", cars_csv("sSSPPP")),
-      ("typo", "car,options,locked\nA,sunrof,\n"),
-    ],
-    scene,
-  )
+// Runs a command on a new machine that has two files, named `line` and `cars`.
+fn keepup(arguments: Str, line: [u8], cars: [u8]) -> CommandResult {
+  var outcome = CommandResult {}
+  scenarios.run(main, autostart: false, files: [("line", line), ("cars", cars)], () => {
+    outcome = run_command(arguments)
+  })
+
+  outcome
 }
 
 fn printed(text: Str) -> CommandResult { CommandResult { stdout: "{text}\n" } }
@@ -57,9 +49,8 @@ test "forecast names the car that stops the line" with scenarios {
     When  Station  Slot  Car  Chance   Lasts  Pattern
     0h03  Roof        3  C3     100%  10.0 s  sunroof, 3 in a row
     """
-  with_files(() => {
-    expect run_command("forecast line cars --runs 3 --seed 7") == printed(expected)
-  })
+  expect keepup("forecast line cars --runs 3 --seed 7", roof_line, three_sunroofs)
+    == printed(expected)
 }
 
 test "forecast counts a relief worker's help" with scenarios {
@@ -74,9 +65,7 @@ test "forecast counts a relief worker's help" with scenarios {
     Relief  Post     Tasks  Working
     Ana     at Roof    1.0   30.0 s
     """
-  with_files(() => {
-    expect run_command("forecast posted cars") == printed(expected)
-  })
+  expect keepup("forecast line cars", posted_line, three_sunroofs) == printed(expected)
 }
 
 test "plan suggests a swap" with scenarios {
@@ -93,11 +82,11 @@ test "plan suggests a swap" with scenarios {
     Slot  Car  Options       Slot  Car  Options   Saves
        3  C3   sunroof  <->     4  C4   -        10.0 s
     """
-  with_files(() => {
-    expect run_command("plan line cars") == printed(expected)
-    expect run_command("plan line cars --swaps 0").stdout.contains("No swaps were asked for.")
-    expect run_command("plan line cars --reach 0").stdout.contains("No permitted swap was found")
-  })
+  expect keepup("plan line cars", roof_line, three_sunroofs) == printed(expected)
+  expect keepup("plan line cars --swaps 0", roof_line, three_sunroofs).stdout
+    .contains("No swaps were asked for.")
+  expect keepup("plan line cars --reach 0", roof_line, three_sunroofs).stdout
+    .contains("No permitted swap was found")
 }
 
 test "plan posts a relief worker" with scenarios {
@@ -114,12 +103,10 @@ test "plan posts a relief worker" with scenarios {
 
     No swaps are needed.
     """
-  with_files(() => {
-    write_file("spare", "{line_text}\nrelief Ana: walk 1.4 m/s")
-    expect run_command("plan spare cars --runs 1") == printed(expected)
-    expect run_command("plan posted cars").stdout
-      .contains("No new posts were found that save 1.0 s or more\n")
-  })
+  expect keepup("plan line cars --runs 1", "{roof_line}\nrelief Ana: walk 1.4 m/s", three_sunroofs)
+    == printed(expected)
+  expect keepup("plan line cars", posted_line, three_sunroofs).stdout
+    .contains("No new posts were found that save 1.0 s or more\n")
 }
 
 test "plan gives the posts and each swap their own saving, and lists what's left" with scenarios {
@@ -145,10 +132,9 @@ test "plan gives the posts and each swap their own saving, and lists what's left
     0h10  Glass       9  C9     100%  10.0 s  sunroof, 3 in a row
     0h18  Glass      17  C17    100%  10.0 s  sunroof, 3 in a row
     """
-  with_files(() => {
-    write_file("bunched", cars_csv("ssSPppsssSPpppsss"))
-    expect run_command("plan two bunched --runs 2 --reach 1 --seed 7") == printed(expected)
-  })
+  bunched = cars_csv("ssSPppsssSPpppsss")
+  expect keepup("plan line cars --runs 2 --reach 1 --seed 7", two_stations, bunched)
+    == printed(expected)
 }
 
 test "trace charts the drift, the stop and the recovery" with scenarios {
@@ -164,25 +150,22 @@ test "trace charts the drift, the stop and the recovery" with scenarios {
     0h04     5  C5   -        |      ==============          |
     0h05     6  C6   -        | ==============               |
     """
-  with_files(() => {
-    expect run_command("trace line cars roof") == printed(expected)
-    expect run_command("trace posted cars roof").stdout
-      .contains("|          ###########===      |  calls, Ana takes 1 task\n")
-  })
+  expect keepup("trace line cars roof", roof_line, three_sunroofs) == printed(expected)
+  expect keepup("trace line cars roof", posted_line, three_sunroofs).stdout
+    .contains("|          ###########===      |  calls, Ana takes 1 task\n")
 }
 
 test "trace shows only its own station's calls and stops, and names who helped" with scenarios {
-  with_files(() => {
-    roof_chart = run_command("trace two cars Roof").stdout
-    expect roof_chart.count("calls, stop of") == 3
+  roof_chart = keepup("trace line cars Roof", two_stations, three_sunroofs).stdout
+  expect roof_chart.count("calls, stop of") == 3
 
-    glass_chart = run_command("trace two cars Glass").stdout
-    expect not glass_chart.contains("calls") and not glass_chart.contains("stop of")
-    expect glass_chart.ends_with("   -     6  C6   -        |{" ".repeat(30)}|\n")
+  glass_chart = keepup("trace line cars Glass", two_stations, three_sunroofs).stdout
+  expect not glass_chart.contains("calls") and not glass_chart.contains("stop of")
+  expect glass_chart.ends_with("   -     6  C6   -        |{" ".repeat(30)}|\n")
 
-    write_file("helped", "{two_stations}\nrelief Beto: walk 1.4 m/s, at Roof")
-    expect run_command("trace helped cars Roof").stdout.count("calls, Beto takes 1 task\n") == 3
-  })
+  helped = "{two_stations}\nrelief Beto: walk 1.4 m/s, at Roof"
+  helped_chart = keepup("trace line cars Roof", helped, three_sunroofs).stdout
+  expect helped_chart.count("calls, Beto takes 1 task\n") == 3
 }
 
 test "trace shows a stop at each of the stations that hold the line together" with scenarios {
@@ -194,31 +177,24 @@ test "trace shows a stop at each of the stations that hold the line together" wi
     station B: length 6 m, walk 1.1 m/s
       task T: time 81 s, with sunroof
     """
-  with_files(() => {
-    write_file("together", together)
-    write_file("pair", cars_csv("SP"))
-    expect run_command("trace together pair B").stdout.contains("=X  stop of 21.0 s\n")
-    expect run_command("trace together pair A").stdout
-      .ends_with("=X  stop of 20.0 s, put down to B\n")
-  })
+  expect keepup("trace line cars B", together, cars_csv("SP")).stdout
+    .contains("=X  stop of 21.0 s\n")
+  expect keepup("trace line cars A", together, cars_csv("SP")).stdout
+    .ends_with("=X  stop of 20.0 s, put down to B\n")
 }
 
 test "trace shows an option that spares a car a task" with scenarios {
-  with_files(() => {
-    write_file("spared", line_text.replace("with sunroof", "without sunroof"))
-    expect run_command("trace spared cars Roof").stdout.count("sunroof") == 3
-  })
+  spared = roof_line.replace("with sunroof", "without sunroof")
+  expect keepup("trace line cars Roof", spared, three_sunroofs).stdout.count("sunroof") == 3
 }
 
 test "trace can show just the cars around one" with scenarios {
-  with_files(() => {
-    write_file("long", cars_csv("P".repeat(20)))
-    chart = run_command("trace line long Roof --around c10").stdout
-    expect ["C1 ", "C2 ", "C14", "C15"].map(id => chart.contains(id)) == [false, true, true, false]
-    expect run_command("trace line cars Doors") == refused("there's no station named `Doors`")
-    expect run_command("trace line cars Roof --around Z")
-      == refused("there's no car `Z` in the sequence")
-  })
+  chart = keepup("trace line cars Roof --around c10", roof_line, cars_csv("P".repeat(20))).stdout
+  expect ["C1 ", "C2 ", "C14", "C15"].map(id => chart.contains(id)) == [false, true, true, false]
+  expect keepup("trace line cars Doors", roof_line, three_sunroofs)
+    == refused("there's no station named `Doors`")
+  expect keepup("trace line cars Roof --around Z", roof_line, three_sunroofs)
+    == refused("there's no car `Z` in the sequence")
 }
 
 test "trace shows the forecast's run of the same number and seed" with scenarios {
@@ -228,37 +204,32 @@ test "trace shows the forecast's run of the same number and seed" with scenarios
   stops = [totals[0], totals[1] - totals[0], totals[2] - totals[1]].map(ms => wording.mean_time(ms))
   expect Set.of(stops).size == 3
 
-  with_files(() => {
-    for (option, index) in [("", 0), ("--run 1", 0), ("--run 2", 1), ("--run 3", 2)] {
-      chart = run_command("trace varied cars Roof --seed 7 {option}").stdout
-      expect chart.count("stop of") == 1 and chart.contains("stop of {stops[index]}\n")
-    }
-  })
+  varied = line_of(roof, variation: 3)
+  for (option, index) in [("", 0), ("--run 1", 0), ("--run 2", 1), ("--run 3", 2)] {
+    chart = keepup("trace line cars Roof --seed 7 {option}", varied, three_sunroofs).stdout
+    expect chart.count("stop of") == 1 and chart.contains("stop of {stops[index]}\n")
+  }
 }
 
 test "bad input is refused, with the file and the line" with scenarios {
-  with_files(() => {
-    expect run_command("forecast line typo")
-      == refused("typo:2: `sunrof` isn't in the line's `options:`")
-    expect run_command("forecast gone cars") == refused("gone: no such file or folder")
-    expect run_command("forecast line cars --runs 0").exit_code == 2
-  })
+  expect keepup("forecast line cars", roof_line, "car,options,locked\nA,sunrof,\n")
+    == refused("cars:2: `sunrof` isn't in the line's `options:`")
+  expect keepup("forecast gone cars", roof_line, three_sunroofs)
+    == refused("gone: no such file or folder")
+  expect keepup("forecast line cars --runs 0", roof_line, three_sunroofs).exit_code == 2
 }
 
 // Changes one byte of a file, or cuts the file off there.
 test "a damaged file is planned or refused" (damages_line: Bool, position: u16, byte: u8?)
     with scenarios {
-  with_files(() => {
-    name = if damages_line { "posted" } else { "cars" }
-    var bytes = read_file_bytes(name) else panic("the machine starts with it")
-    index = Int(position) % bytes.size
-    if byte is some(new) { bytes[index] = new } else { bytes.truncate(index) }
-    write_file(name, bytes)
+  var line = copy posted_line.bytes, cars = copy three_sunroofs.bytes
+  edit bytes = if damages_line { line } else { cars }
+  index = Int(position) % bytes.size
+  if byte is some(new) { bytes[index] = new } else { bytes.truncate(index) }
 
-    outcome = run_command("plan posted cars --runs 1")
-    expect outcome.exit_code == 0
-      or (outcome.exit_code == 2 and outcome.stderr.starts_with("keepup: "))
-  })
+  outcome = keepup("plan line cars --runs 1", line, cars)
+  expect outcome.exit_code == 0
+    or (outcome.exit_code == 2 and outcome.stderr.starts_with("keepup: "))
 }
 
 // One station, at which the standard times finish a car a second short of the margin.
@@ -284,17 +255,13 @@ test "ditto marks are refused, unless they're quoted" with scenarios {
     Relief  Post     Tasks  Working
     Ana     at Roof    0.0    0.0 s
     """
-  with_files(() => {
-    write_file("steady", headliner.replace("30%", "0%"))
-    write_file("dittos", dittos)
-    expect run_command("forecast steady dittos") == refused(
-      "dittos:3: a quote isn't closed, and a cell can't run over a line break: look for a stray quote"
-    )
+  steady = headliner.replace("30%", "0%")
+  expect keepup("forecast line cars", steady, dittos) == refused(
+    "cars:3: a quote isn't closed, and a cell can't run over a line break: look for a stray quote"
+  )
 
-    quoted = dittos.replace(`"`, `""""`).replace("rush", `"rush, red"`).replace("\n", "\r\n")
-    write_file("quoted", quoted)
-    expect run_command("forecast steady quoted") == printed(expected)
-  })
+  quoted = dittos.replace(`"`, `""""`).replace("rush", `"rush, red"`).replace("\n", "\r\n")
+  expect keepup("forecast line cars", steady, quoted) == printed(expected)
 }
 
 const one_car = "car,options,locked\nK1,,\n"
@@ -318,12 +285,8 @@ test "a worker whose task runs long calls at the margin" with scenarios {
     When  Slot  Car  Options  |start                      end|
     0h00     1  K1   -        |===========================###X  calls, Ana takes 1 task, stop of 1.5 s
     """
-  with_files(() => {
-    write_file("headliner", headliner)
-    write_file("one", one_car)
-    expect run_command("forecast headliner one --runs 1 --seed 13") == printed(expected)
-    expect run_command("trace headliner one Roof --seed 24") == printed(chart)
-  })
+  expect keepup("forecast line cars --runs 1 --seed 13", headliner, one_car) == printed(expected)
+  expect keepup("trace line cars Roof --seed 24", headliner, one_car) == printed(chart)
 }
 
 test "with no margin she calls at the end, even if help then comes too late" with scenarios {
@@ -342,11 +305,8 @@ test "with no margin she calls at the end, even if help then comes too late" wit
     When  Station  Slot  Car  Chance  Lasts  Pattern
     0h01  Roof        1  K1     100%  6.3 s  -
     """
-  with_files(() => {
-    write_file("headliner", headliner.replace(", margin 0.6 m", ""))
-    write_file("one", one_car)
-    expect run_command("forecast headliner one --runs 1 --seed 24") == printed(expected)
-  })
+  no_margin = headliner.replace(", margin 0.6 m", "")
+  expect keepup("forecast line cars --runs 1 --seed 24", no_margin, one_car) == printed(expected)
 }
 
 test "plan moves someone to save a second, and not for less" with scenarios {
@@ -389,13 +349,8 @@ test "plan moves someone to save a second, and not for less" with scenarios {
 
     No swaps are needed.
     """
-  with_files(() => {
-    write_file("one", one_car)
-    write_file("lamp", lamp)
-    expect run_command("plan lamp one") == printed(stays)
-    write_file("lamp", lamp.replace("0.9 s", "1 s"))
-    expect run_command("plan lamp one") == printed(moves)
-  })
+  expect keepup("plan line cars", lamp, one_car) == printed(stays)
+  expect keepup("plan line cars", lamp.replace("0.9 s", "1 s"), one_car) == printed(moves)
 }
 
 test "plan doesn't have two people trade places to save less than a second" with scenarios {
@@ -428,21 +383,15 @@ test "plan doesn't have two people trade places to save less than a second" with
     When  Station  Slot  Car  Chance  Lasts  Pattern
     0h01  Roof        1  K1     100%  1.0 s  -
     """
-  with_files(() => {
-    write_file("one", one_car)
-    write_file("trade", trade)
-    expect run_command("plan trade one") == printed(expected)
-  })
+  expect keepup("plan line cars", trade, one_car) == printed(expected)
 }
 
 const not_utf8 = "it isn't UTF-8 text"
 
 test "a sequence in Windows-1252 is refused, with how to save it" with scenarios {
-  with_files(() => {
-    write_file("plain", concat(["car,options,locked\r\nK1,,s", [u8(0xed)], "\r\n"]))
-    expect run_command("forecast line plain")
-      == refused("plain: {not_utf8}: save it as \"CSV UTF-8\"")
-  })
+  sequence = concat(["car,options,locked\r\nK1,,s", [u8(0xed)], "\r\n"])
+  expect keepup("forecast line cars", roof_line, sequence)
+    == refused("cars: {not_utf8}: save it as \"CSV UTF-8\"")
 }
 
 type HighByte = u8 where it >= 0x80
@@ -451,38 +400,18 @@ test "every command says how to save a sequence that isn't UTF-8, but not a line
   position: u16,
   byte: HighByte,
 ) with scenarios {
-  with_files(() => {
-    for name in ["line", "cars"] {
-      var bytes = read_file_bytes(name) else panic("the machine starts with it")
-      bytes[Int(position) % bytes.size] = byte
-      write_file("bad_{name}", bytes)
-    }
+  var bad_line = copy roof_line.bytes, bad_cars = copy three_sunroofs.bytes
+  bad_line[Int(position) % bad_line.size] = byte
+  bad_cars[Int(position) % bad_cars.size] = byte
 
-    for (command, rest) in [("forecast", ""), ("plan", ""), ("trace", "Roof")] {
-      expect run_command("{command} line bad_cars {rest}")
-        == refused("bad_cars: {not_utf8}: save it as \"CSV UTF-8\"")
-      expect run_command("{command} bad_line cars {rest}") == refused("bad_line: {not_utf8}")
-      expect run_command("{command} line gone {rest}") == refused("gone: no such file or folder")
-    }
-  })
-}
-
-// Runs a command on a line with no variation.
-fn expect_answer(
-  command: Str,
-  entries: Str,
-  sequence: Str,
-  answer: CommandResult,
-  station: Str = "",
-) {
-  with_files(() => {
-    write_file(
-      "line.txt",
-      "line: cycle 60 s, spacing 6 m, variation 0%\noptions: sunroof\n{entries}",
-    )
-    write_file("cars.csv", sequence)
-    expect run_command("{command} line.txt cars.csv {station}") == answer
-  })
+  for (command, rest) in [("forecast", ""), ("plan", ""), ("trace", "Roof")] {
+    expect keepup("{command} line cars {rest}", roof_line, bad_cars)
+      == refused("cars: {not_utf8}: save it as \"CSV UTF-8\"")
+    expect keepup("{command} line cars {rest}", bad_line, three_sunroofs)
+      == refused("line: {not_utf8}")
+    expect keepup("{command} line gone {rest}", roof_line, three_sunroofs)
+      == refused("gone: no such file or folder")
+  }
 }
 
 test "a car that its worker has left still stops the line, and waiting isn't drawn" with scenarios {
@@ -501,13 +430,8 @@ test "a car that its worker has left still stops the line, and waiting isn't dra
     0h00     1  K1   sunroof  |================#+++++++++++++X  calls, Ana takes 2 tasks, stop of 10.0 s
     0h01     2  K2   -        |==========                    |
     """
-  expect_answer(
-    "trace",
-    entries,
-    "car,options,locked\nK1,sunroof,\nK2,,\n",
-    printed(expected),
-    station: "Roof",
-  )
+  expect keepup("trace line cars Roof", line_of(entries), "car,options,locked\nK1,sunroof,\nK2,,\n")
+    == printed(expected)
 }
 
 test "a task waits for what a task that the car doesn't get is after" with scenarios {
@@ -526,7 +450,7 @@ test "a task waits for what a task that the car doesn't get is after" with scena
     When  Slot  Car  Options  |start                      end|
     0h00     1  K1   -        |=#####==============++++++++++X  calls, Ana takes 2 tasks, stop of 5.0 s
     """
-  expect_answer("trace", entries, one_car, printed(expected), station: "Roof")
+  expect keepup("trace line cars Roof", line_of(entries), one_car) == printed(expected)
 }
 
 test "a task may be after two others" with scenarios {
@@ -548,7 +472,7 @@ test "a task may be after two others" with scenarios {
     Relief  Post     Tasks  Working
     Ana     at Roof    1.0   37.0 s
     """
-  expect_answer("forecast", entries, one_car, printed(expected))
+  expect keepup("forecast line cars", line_of(entries), one_car) == printed(expected)
 }
 
 test "a relief worker who is waiting isn't working, or free for another call" with scenarios {
@@ -577,7 +501,8 @@ test "a relief worker who is waiting isn't working, or free for another call" wi
     When  Station  Slot  Car  Chance   Lasts  Pattern
     0h02  Seats       1  K1     100%  10.0 s  no sunroof
     """
-  expect_answer("forecast", entries, "car,options,locked\nK1,,\nK2,sunroof,\n", printed(expected))
+  expect keepup("forecast line cars", line_of(entries), "car,options,locked\nK1,,\nK2,sunroof,\n")
+    == printed(expected)
 }
 
 test "a task can't be after one that's listed below it" with scenarios {
@@ -588,14 +513,8 @@ test "a task can't be after one that's listed below it" with scenarios {
       task Connect the drains: time 8 s, with sunroof, after Bolt in the sunroof
       task Bolt in the sunroof: time 18 s, with sunroof
     """
-  expect_answer(
-    "forecast",
-    entries,
-    one_car,
-    refused(
-      "line.txt:6: there's no task named `Bolt in the sunroof` above this one at its station"
-    ),
-  )
+  expect keepup("forecast line cars", line_of(entries), one_car)
+    == refused("line:6: there's no task named `Bolt in the sunroof` above this one at its station")
 }
 
 test "a call goes to someone who knows the station, even if another is nearer" with scenarios {
@@ -625,7 +544,7 @@ test "a call goes to someone who knows the station, even if another is nearer" w
     Ana     at Roof, to Seats                1.0   35.0 s
     Luz     at Glass, from Roof, to Seats    1.0   30.0 s
     """
-  expect_answer("forecast", entries, one_car, printed(expected))
+  expect keepup("forecast line cars", line_of(entries), one_car) == printed(expected)
 }
 
 test "a post has to cover a station that she knows" with scenarios {
@@ -639,12 +558,8 @@ test "a post has to cover a station that she knows" with scenarios {
     relief Ana: walk 1.4 m/s, at Glass, from Roof, knows Roof
     relief Luz: walk 1.4 m/s, at Roof, to Glass, knows Seats
     """
-  expect_answer(
-    "plan",
-    entries,
-    one_car,
-    refused("line.txt:10: this post covers no station that Luz knows"),
-  )
+  expect keepup("plan line cars", line_of(entries), one_car)
+    == refused("line:10: this post covers no station that Luz knows")
 }
 
 test "plan says where to train someone" with scenarios {
@@ -681,15 +596,13 @@ test "plan says where to train someone" with scenarios {
     0h02  Glass       1  K1     100%   0.5 s  -
     0h03  Seats       1  K1     100%   0.5 s  -
     """
-  expect_answer("plan", entries, one_car, printed(expected))
+  expect keepup("plan line cars", line_of(entries), one_car) == printed(expected)
 }
 
-// The lines about training in a plan for these cars.
-fn training_advice(entries: Str, sequence: Str, options: Str = "") -> List<Text> {
-  write_file("untrained", "{line_text}\n{entries}")
-  write_file("sequence", cars_csv(sequence))
-  report = run_command("plan untrained sequence {options}").stdout
-  report.lines().filter(line => line.starts_with("No relief worker knows")).map(line => copy line)
+// The advice in a plan for a line that has these entries after Roof.
+fn advice_for(entries: Str, sequence: Str, options: Str = "") -> List<Text> {
+  outcome = keepup("plan line cars {options}", "{roof_line}\n{entries}", cars_csv(sequence))
+  training_advice(outcome.stdout)
 }
 
 test "the advice is in line order, for a second or more, after the swaps" with scenarios {
@@ -700,13 +613,11 @@ test "the advice is in line order, for a second or more, after the swaps" with s
       task Aim: time 30 s, without sunroof
     relief Ana: walk 1.4 m/s, knows Spare
     """
-  roof_line = "No relief worker knows Roof, which loses 10.0 s a shift."
-  lamp_line = "No relief worker knows Lamp, which loses 1.0 s a shift."
-  with_files(() => {
-    expect training_advice(entries, "SSSP", "--swaps 0") == [roof_line, lamp_line]
-    expect training_advice(entries.replace("31 s", "30.999 s"), "sssp") == [roof_line]
-    expect training_advice(entries, "SSSP") == [lamp_line]
-  })
+  roof_advice = "No relief worker knows Roof, which loses 10.0 s a shift."
+  lamp_advice = "No relief worker knows Lamp, which loses 1.0 s a shift."
+  expect advice_for(entries, "SSSP", "--swaps 0") == [roof_advice, lamp_advice]
+  expect advice_for(entries.replace("31 s", "30.999 s"), "sssp") == [roof_advice]
+  expect advice_for(entries, "SSSP") == [lamp_advice]
 }
 
 test "a station whose stop is hidden is named for a second or more, before rounding"
@@ -721,12 +632,10 @@ test "a station whose stop is hidden is named for a second or more, before round
       task Aim: time 30 s, without sunroof
     relief Ana: walk 1.4 m/s, knows Roof
     """
-  wheels_line = "No relief worker knows Wheels, which loses 10.0 s a shift."
-  lamp_line = "No relief worker knows Lamp, which would lose 1.0 s a shift on its own."
-  with_files(() => {
-    expect training_advice(entries, "ps") == [wheels_line, lamp_line]
-    expect training_advice(entries.replace("31 s", "30.999 s"), "ps") == [wheels_line]
-  })
+  wheels_advice = "No relief worker knows Wheels, which loses 10.0 s a shift."
+  lamp_advice = "No relief worker knows Lamp, which would lose 1.0 s a shift on its own."
+  expect advice_for(entries, "ps") == [wheels_advice, lamp_advice]
+  expect advice_for(entries.replace("31 s", "30.999 s"), "ps") == [wheels_advice]
 }
 
 test "there's no advice for a station that anyone knows, or with no relief workers" with scenarios {
@@ -734,12 +643,10 @@ test "there's no advice for a station that anyone knows, or with no relief worke
   lamp =
     "station Lamp: length 6 m, walk 1 m/s\ntask Clip: time 40 s\ntask Aim: time 30 s, after Clip"
   ana = "relief Ana: walk 1.4 m/s, knows Roof"
-  with_files(() => {
-    expect training_advice("{lamp}\n{ana}", "P").size == 1
-    expect training_advice("{lamp}\n{ana}\nrelief Luz: walk 1 m/s, knows Lamp", "P").is_empty()
-    expect training_advice("{lamp}\n{ana}\nrelief Luz: walk 1 m/s", "P").is_empty()
-    expect training_advice(lamp, "P").is_empty()
-  })
+  expect advice_for("{lamp}\n{ana}", "P").size == 1
+  expect advice_for("{lamp}\n{ana}\nrelief Luz: walk 1 m/s, knows Lamp", "P").is_empty()
+  expect advice_for("{lamp}\n{ana}\nrelief Luz: walk 1 m/s", "P").is_empty()
+  expect advice_for(lamp, "P").is_empty()
 }
 
 const three_cars = "car,options,locked\nK1,,\nK2,,\nK3,,\n"
@@ -761,7 +668,7 @@ test "a relief worker finishes her task, and takes no more once she has to go" w
     0h01     2  K2   -        |=##########===============    |  calls, Ana takes 1 task
     0h02     3  K3   -        |==============================X  calls, stop of 12.0 s
     """
-  expect_answer("trace", entries, three_cars, printed(expected), station: "Roof")
+  expect keepup("trace line cars Roof", line_of(entries), three_cars) == printed(expected)
 }
 
 test "a call that she had answered isn't passed on, but a later one goes to someone else"
@@ -791,7 +698,8 @@ test "a call that she had answered isn't passed on, but a later one goes to some
     When  Station  Slot  Car  Chance   Lasts  Pattern
     0h01  Roof        1  K1     100%  10.0 s  -
     """
-  expect_answer("forecast", entries, "car,options,locked\nK1,,\nK2,,\n", printed(expected))
+  expect keepup("forecast line cars", line_of(entries), "car,options,locked\nK1,,\nK2,,\n")
+    == printed(expected)
 }
 
 test "a task that runs past her time counts in full" with scenarios {
@@ -817,7 +725,7 @@ test "a task that runs past her time counts in full" with scenarios {
     When  Station  Slot  Car  Chance  Lasts  Pattern
     0h01  Roof        1  K1     100%  5.0 s  -
     """
-  expect_answer("forecast", entries, one_car, printed(expected))
+  expect keepup("forecast line cars", line_of(entries), one_car) == printed(expected)
 }
 
 test "she gives up a car that she's waiting beside" with scenarios {
@@ -835,7 +743,7 @@ test "she gives up a car that she's waiting beside" with scenarios {
     When  Slot  Car  Options  |start                      end|
     0h00     1  K1   -        |==============================X  calls, stop of 15.0 s
     """
-  expect_answer("trace", entries, one_car, printed(expected), station: "Roof")
+  expect keepup("trace line cars Roof", line_of(entries), one_car) == printed(expected)
 }
 
 test "her time includes line stops" with scenarios {
@@ -866,7 +774,7 @@ test "her time includes line stops" with scenarios {
     0h01  Wiring      1  K1     100%  30.0 s  -
     0h03  Roof        1  K1     100%  10.0 s  -
     """
-  expect_answer("forecast", entries, one_car, printed(expected))
+  expect keepup("forecast line cars", line_of(entries), one_car) == printed(expected)
 }
 
 test "plan posts her for the time that she's there, and doesn't print it" with scenarios {
@@ -893,7 +801,7 @@ test "plan posts her for the time that she's there, and doesn't print it" with s
     When  Station  Slot  Car  Chance   Lasts  Pattern
     0h03  Roof        3  K3     100%  10.0 s  -
     """
-  expect_answer("plan", entries, three_cars, printed(expected))
+  expect keepup("plan line cars", line_of(entries), three_cars) == printed(expected)
 }
 
 test "an `until` needs its unit, and has to be within a day" with scenarios {
@@ -907,7 +815,8 @@ test "an `until` needs its unit, and has to be within a day" with scenarios {
       task Fit the visors: time 25 s
     relief Ana: walk 1.4 m/s, until {until}
     """
-  expect_answer("forecast", entries, three_cars, refused("line.txt:6: `until` {message}"))
+  expect keepup("forecast line cars", line_of(entries), three_cars)
+    == refused("line:6: `until` {message}")
 }
 
 test "someone who is absent still knows her stations" with scenarios {
@@ -917,18 +826,7 @@ test "someone who is absent still knows her stations" with scenarios {
       task Aim: time 30 s, without sunroof
     relief Ana: walk 1.4 m/s, knows Lamp, until 0 min
     """
-  with_files(() => {
-    expect training_advice(entries, "sssp")
-      == ["No relief worker knows Roof, which loses 10.0 s a shift."]
-  })
-}
-
-fn expect_report(command: Str, line: Str, sequence: Str, report: Str) {
-  with_files(() => {
-    write_file("line.txt", line)
-    write_file("cars.csv", sequence)
-    expect run_command("{command} line.txt cars.csv") == printed(report)
-  })
+  expect advice_for(entries, "sssp") == ["No relief worker knows Roof, which loses 10.0 s a shift."]
 }
 
 test "her post leaves out a station that calls, but never stops the line" with scenarios {
@@ -964,7 +862,7 @@ test "her post leaves out a station that calls, but never stops the line" with s
     0h13  Right      11  K11    100%  0.6 s  -
     """
   sequence = numbered_cars(12, _ => "")
-  expect_report("plan", line, sequence, expected)
+  expect keepup("plan line cars", line, sequence) == printed(expected)
 }
 
 test "she's posted for the two overloaded stations of eight" with scenarios {
@@ -1016,7 +914,7 @@ test "she's posted for the two overloaded stations of eight" with scenarios {
     0h18  Right      11  K11    100%  2.4 s  -
     """
   sequence = numbered_cars(12, _ => "")
-  expect_report("plan", line, sequence, expected)
+  expect keepup("plan line cars", line, sequence) == printed(expected)
 }
 
 test "eight tow hitches don't hide three sunroofs in a row" with scenarios {
@@ -1060,7 +958,7 @@ test "eight tow hitches don't hide three sunroofs in a row" with scenarios {
     else => ""
   })
 
-  expect_report("plan", line, sequence, expected)
+  expect keepup("plan line cars", line, sequence) == printed(expected)
 }
 
 test "a sunroof is blamed, and not the cloth bench that's quicker than the others'" with scenarios {
@@ -1091,7 +989,7 @@ test "a sunroof is blamed, and not the cloth bench that's quicker than the other
     if 21 <= number <= 23 { "sunroof {bench}" } else { bench }
   })
 
-  expect_report("forecast", line, sequence, expected)
+  expect keepup("forecast line cars", line, sequence) == printed(expected)
 }
 
 test "a sunroof is blamed, and not the leather bench that's only a little slower" with scenarios {
@@ -1122,7 +1020,7 @@ test "a sunroof is blamed, and not the leather bench that's only a little slower
     if 21 <= number <= 23 { "sunroof {bench}" } else { bench }
   })
 
-  expect_report("forecast", line, sequence, expected)
+  expect keepup("forecast line cars", line, sequence) == printed(expected)
 }
 
 test "a bench is blamed if it's much slower than the others'" with scenarios {
@@ -1154,7 +1052,7 @@ test "a bench is blamed if it's much slower than the others'" with scenarios {
     else => "cloth"
   })
 
-  expect_report("forecast", line, sequence, expected)
+  expect keepup("forecast line cars", line, sequence) == printed(expected)
 }
 
 test "a station is named for training even if another's stops hide its own" with scenarios {
@@ -1194,7 +1092,7 @@ test "a station is named for training even if another's stops hide its own" with
     0h07  Left        6  K6     100%  20.5 s  -
     """
   sequence = numbered_cars(6, _ => "")
-  expect_report("plan", line, sequence, expected)
+  expect keepup("plan line cars", line, sequence) == printed(expected)
 }
 
 test "a station where a car has only one task isn't named for training" with scenarios {
@@ -1229,7 +1127,7 @@ test "a station where a car has only one task isn't named for training" with sce
     0h03  Hitch       2  K2     100%  30.0 s  tow
     """
   sequence = numbered_cars(3, number => if number == 2 { "tow" } else { "" }, locked: [1, 2, 3])
-  expect_report("plan", line, sequence, expected)
+  expect keepup("plan line cars", line, sequence) == printed(expected)
 }
 
 test "a station whose tasks are all after one another is named, since help there pays"
@@ -1283,8 +1181,9 @@ test "a station whose tasks are all after one another is named, since help there
     0h05  Roof        5  K5     100%   0.9 s  -
     """
   sequence = numbered_cars(6, _ => "")
-  expect_report("plan", line, sequence, untrained)
-  expect_report("plan", line.replace("knows Wheels", "knows Roof"), sequence, trained)
+  expect keepup("plan line cars", line, sequence) == printed(untrained)
+  expect keepup("plan line cars", line.replace("knows Wheels", "knows Roof"), sequence)
+    == printed(trained)
 }
 
 test "plan doesn't take her post away, even if the shift goes better without her" with scenarios {
@@ -1315,12 +1214,9 @@ test "plan doesn't take her post away, even if the shift goes better without her
     0h02  Roof        1  K1     100%  39.2 s  sunroof
     """
   sequence = "car,options,locked\nK1,sunroof,yes\nK2,,yes\n"
-  expect_report("plan", line, sequence, expected)
-  with_files(() => {
-    write_file("absent", line.replace("0.5 min", "0 min"))
-    write_file("pair", sequence)
-    expect run_command("forecast absent pair").stdout.contains("losing 8.5 s.")
-  })
+  expect keepup("plan line cars", line, sequence) == printed(expected)
+  expect keepup("forecast line cars", line.replace("0.5 min", "0 min"), sequence).stdout
+    .contains("losing 8.5 s.")
 }
 
 test "the only swap goes to the stop where it saves the most after the posts" with scenarios {
@@ -1357,11 +1253,8 @@ test "the only swap goes to the stop where it saves the most after the posts" wi
     0h12  Glass      11  K11    100%  15.5 s  sunroof, 4 in a row
     0h21  Glass      19  K19    100%  10.9 s  sunroof, 3 in a row
     """
-  with_files(() => {
-    write_file("glass", line)
-    write_file("bunched", cars_csv("ssSPpppsssSpPpppsssSP").replace("C", "K"))
-    expect run_command("plan glass bunched --swaps 1 --reach 1") == printed(expected)
-  })
+  sequence = cars_csv("ssSPpppsssSpPpppsssSP").replace("C", "K")
+  expect keepup("plan line cars --swaps 1 --reach 1", line, sequence) == printed(expected)
 }
 
 const slow_walker = """
@@ -1398,7 +1291,7 @@ test "a spreadsheet's own way of saving a sequence is read, locks included" with
     When  Station  Slot  Car  Chance  Lasts  Pattern
     0h05  Roof        5  K2     100%  6.8 s  sunroof, 3 of the last 5
     """
-  expect_report("plan", slow_walker, "{rows.join("\r\n")}\r\n", expected)
+  expect keepup("plan line cars", slow_walker, "{rows.join("\r\n")}\r\n") == printed(expected)
 }
 
 test "of stops that cost the same, the earliest are listed, each with its own pattern"
@@ -1426,7 +1319,7 @@ test "of stops that cost the same, the earliest are listed, each with its own pa
     and 5 more
     """
   sequence = numbered_cars(18, number => if number is 7 | 13 { "" } else { "sunroof" })
-  expect_report("forecast", slow_walker, sequence, expected)
+  expect keepup("forecast line cars", slow_walker, sequence) == printed(expected)
 }
 
 test "trace shows the cars around one even if they have no work there" with scenarios {
@@ -1463,17 +1356,10 @@ test "trace shows the cars around one even if they have no work there" with scen
     else => ""
   })
 
-  with_files(() => {
-    write_file("hitch", line)
-    write_file("long", sequence)
-    expect run_command("trace hitch long roof --around k11") == printed(expected)
-  })
+  expect keepup("trace line cars roof --around k11", line, sequence) == printed(expected)
 }
 
 test "two cars can't have the same id, even in different case" with scenarios {
-  with_files(() => {
-    write_file("slow", slow_walker)
-    write_file("twice", "car,options,locked\nK1,sunroof,\nK2,,\nk1,,\n")
-    expect run_command("forecast slow twice") == refused("twice:4: `k1` is listed twice")
-  })
+  expect keepup("forecast line cars", slow_walker, "car,options,locked\nK1,sunroof,\nK2,,\nk1,,\n")
+    == refused("cars:4: `k1` is listed twice")
 }

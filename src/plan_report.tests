@@ -1,5 +1,5 @@
 import random
-import ./fixtures { shift_of }
+import ./fixtures { shift_of, training_advice }
 import ./forecast { Sampling }
 import ./line { Post }
 import ./resequencing { SwapLimits }
@@ -17,11 +17,6 @@ fn untrained_plan(seed: Int) -> Plan {
   for _ in 0..rng.between(1, 8) { sequence.push_char(Char("SSP"[rng.below(3)])) }
   shift = shift_of(entries, sequence, variation: rng.below(2) * 10)
   Plan(shift, Sampling { seed, runs: 3 }, SwapLimits { count: 1, reach: 2 })
-}
-
-fn advice(plan: Plan) -> List<Text> {
-  report = text(plan)
-  report.lines().filter(line => line.starts_with("No relief worker knows")).map(line => copy line)
 }
 
 test "no station that nobody knows is left out, if it would stop the line once the others didn't" (
@@ -48,7 +43,7 @@ test "no station that nobody knows is left out, if it would stop the line once t
     }
   }
 
-  expect advice(plan) == expected
+  expect training_advice(text(plan)) == expected
 }
 
 test "a station that's named has work for a relief worker, and one that has isn't passed over" (
@@ -68,7 +63,7 @@ test "a station that's named has work for a relief worker, and one that has isn'
   for _ in 0..rng.between(1, 3) { sequence.push_char(Char("SP"[rng.below(2)])) }
   shift = shift_of(entries, sequence)
   sampling = Sampling { seed, runs: 1 }
-  lines = advice(Plan(shift, sampling, SwapLimits { count: 0, reach: 0 }))
+  lines = training_advice(text(Plan(shift, sampling, SwapLimits { count: 0, reach: 0 })))
 
   for index in 0..3 {
     var trained = copy shift
