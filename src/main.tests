@@ -1,15 +1,17 @@
-// These tests run the real main on a simulated machine.
+// These tests run the real main on a simulated machine. Those on reading the files are here, and
+// commands/ has a file for each other subject.
 import server/scenarios { CommandResult, run_command }
-import ./fixtures { cars_csv, line_of, numbered_cars, roof, shift_of, training_advice }
+import ./fixtures { cars_csv, line_of, numbered_cars, roof, shift_of }
 import ./wording
 
-const roof_line = line_of(roof)
-const posted_line = "{roof_line}\nrelief Ana: walk 1.4 m/s, at Roof"
-const three_sunroofs = cars_csv("sSSPPP")
+pub const roof_line = line_of(roof)
+pub const posted_line = "{roof_line}\nrelief Ana: walk 1.4 m/s, at Roof"
+pub const three_sunroofs = cars_csv("sSSPPP")
+pub const one_car = "car,options,locked\nK1,,\n"
 
 // Roof loses 5 s on a sunroof, and 10 s on each that follows it. If Ana helps there, Glass loses
 // 10 s on the third in a row, and 15 s on the fourth.
-const two_stations = """
+pub const two_stations = """
   line: cycle 60 s, spacing 6 m, variation 0%
   options: sunroof
   station Roof: length 6 m, walk 1.1 m/s
@@ -20,8 +22,27 @@ const two_stations = """
   relief Ana: walk 1.4 m/s
   """
 
+// One station, at which the standard times finish a car a second short of the margin.
+pub const headliner = """
+  line: cycle 60 s, spacing 6 m, variation 30%, margin 0.6 m
+  options: sunroof
+  station Roof: length 6 m, walk 1 m/s
+    task Fit the headliner: time 48 s
+    task Fit the visors: time 5 s
+  relief Ana: walk 1.4 m/s, at Roof
+  """
+
+// Like `roof_line`, but a sunroof carries the worker further.
+pub const slow_walker = """
+  line: cycle 60 s, spacing 6 m, variation 0%, margin 0 m
+  options: sunroof
+  station Roof: length 9 m, walk 1 m/s
+    task Headliner: time 45 s
+    task Sunroof: time 30 s, with sunroof
+  """
+
 // Runs a command on a new machine that has two files, named `line` and `cars`.
-fn keepup(arguments: Str, line: [u8], cars: [u8]) -> CommandResult {
+pub fn keepup(arguments: Str, line: [u8], cars: [u8]) -> CommandResult {
   var outcome = CommandResult {}
   scenarios.run(main, autostart: false, files: [("line", line), ("cars", cars)], () => {
     outcome = run_command(arguments)
@@ -30,9 +51,9 @@ fn keepup(arguments: Str, line: [u8], cars: [u8]) -> CommandResult {
   outcome
 }
 
-fn printed(text: Str) -> CommandResult { CommandResult { stdout: "{text}\n" } }
+pub fn printed(text: Str) -> CommandResult { CommandResult { stdout: "{text}\n" } }
 
-fn refused(message: Str) -> CommandResult {
+pub fn refused(message: Str) -> CommandResult {
   CommandResult { exit_code: 2, stderr: "keepup: {message}\n" }
 }
 
@@ -232,16 +253,6 @@ test "a damaged file is planned or refused" (damages_line: Bool, position: u16, 
     or (outcome.exit_code == 2 and outcome.stderr.starts_with("keepup: "))
 }
 
-// One station, at which the standard times finish a car a second short of the margin.
-const headliner = """
-  line: cycle 60 s, spacing 6 m, variation 30%, margin 0.6 m
-  options: sunroof
-  station Roof: length 6 m, walk 1 m/s
-    task Fit the headliner: time 48 s
-    task Fit the visors: time 5 s
-  relief Ana: walk 1.4 m/s, at Roof
-  """
-
 test "ditto marks are refused, unless they're quoted" with scenarios {
   dittos = "car,options,locked,notes\nK1,sunroof,,rush\nK2,sunroof,,\"\nK3,sunroof,yes,\"\nK4,,,\n"
   expected = """
@@ -263,8 +274,6 @@ test "ditto marks are refused, unless they're quoted" with scenarios {
   quoted = dittos.replace(`"`, `""""`).replace("rush", `"rush, red"`).replace("\n", "\r\n")
   expect keepup("forecast line cars", steady, quoted) == printed(expected)
 }
-
-const one_car = "car,options,locked\nK1,,\n"
 
 test "a worker whose task runs long calls at the margin" with scenarios {
   expected = """
@@ -517,138 +526,6 @@ test "a task can't be after one that's listed below it" with scenarios {
     == refused("line:6: there's no task named `Bolt in the sunroof` above this one at its station")
 }
 
-test "a call goes to someone who knows the station, even if another is nearer" with scenarios {
-  entries = """
-    station Roof: length 6 m, walk 1 m/s
-      task Fit the headliner: time 40 s
-      task Fit the visors: time 30 s
-    station Glass: length 6 m, walk 1 m/s
-      task Set the windshield: time 40 s
-    station Seats: length 6 m, walk 1 m/s
-      task Bolt in the seats: time 40 s
-      task Fit the bench: time 35 s
-    relief Ana: walk 1.4 m/s, at Roof, to Seats, knows Glass, knows Seats
-    relief Luz: walk 1.4 m/s, at Glass, from Roof, to Seats, knows Roof
-    """
-  expected = """
-    1 car, one every 60.0 s. Figures are for one shift, averaged over 100 runs with seed 1.
-
-    The line didn't stop in any run.
-
-    Station  Work per car  Calls  Helped  Stops  Time lost
-    Roof           70.0 s    1.0     1.0    0.0      0.0 s
-    Glass          40.0 s    0.0     0.0    0.0      0.0 s
-    Seats          75.0 s    1.0     1.0    0.0      0.0 s
-
-    Relief  Post                           Tasks  Working
-    Ana     at Roof, to Seats                1.0   35.0 s
-    Luz     at Glass, from Roof, to Seats    1.0   30.0 s
-    """
-  expect keepup("forecast line cars", line_of(entries), one_car) == printed(expected)
-}
-
-test "a post has to cover a station that she knows" with scenarios {
-  entries = """
-    station Roof: length 6 m, walk 1 m/s
-      task Fit the headliner: time 40 s
-    station Glass: length 6 m, walk 1 m/s
-      task Set the windshield: time 40 s
-    station Seats: length 6 m, walk 1 m/s
-      task Bolt in the seats: time 40 s
-    relief Ana: walk 1.4 m/s, at Glass, from Roof, knows Roof
-    relief Luz: walk 1.4 m/s, at Roof, to Glass, knows Seats
-    """
-  expect keepup("plan line cars", line_of(entries), one_car)
-    == refused("line:10: this post covers no station that Luz knows")
-}
-
-test "plan says where to train someone" with scenarios {
-  entries = """
-    station Roof: length 6 m, walk 1 m/s
-      task Fit the headliner: time 40 s
-      task Fit the visors: time 35 s
-    station Glass: length 6 m, walk 1 m/s
-      task Set the windshield: time 40 s
-      task Set the rear window: time 35.5 s
-    station Seats: length 6 m, walk 1 m/s
-      task Bolt in the seats: time 40 s
-      task Fit the bench: time 59 s
-    relief Ana: walk 1.4 m/s, knows Seats
-    """
-  expected = """
-    1 car, one every 60.0 s. Figures are for one shift, averaged over 100 runs with seed 1.
-
-                    Stops  Time lost  9 in 10 within
-    As entered        3.0     54.0 s          54.0 s
-    With the posts    3.0     16.0 s          16.0 s
-
-    Post the relief workers like this
-    Relief  Post      Tasks  Working
-    Ana     at Seats    1.0   59.0 s
-    No relief worker knows Roof, which loses 15.0 s a shift.
-    No relief worker knows Glass, which would lose 15.5 s a shift on its own.
-
-    No permitted swap was found that saves 1.0 s or more.
-
-    Costliest stops that remain
-    When  Station  Slot  Car  Chance   Lasts  Pattern
-    0h01  Roof        1  K1     100%  15.0 s  -
-    0h02  Glass       1  K1     100%   0.5 s  -
-    0h03  Seats       1  K1     100%   0.5 s  -
-    """
-  expect keepup("plan line cars", line_of(entries), one_car) == printed(expected)
-}
-
-// The advice in a plan for a line that has these entries after Roof.
-fn advice_for(entries: Str, sequence: Str, options: Str = "") -> List<Text> {
-  outcome = keepup("plan line cars {options}", "{roof_line}\n{entries}", cars_csv(sequence))
-  training_advice(outcome.stdout)
-}
-
-test "the advice is in line order, for a second or more, after the swaps" with scenarios {
-  entries = """
-    station Spare: length 1 m, walk 1 m/s
-    station Lamp: length 6 m, walk 1 m/s
-      task Clip: time 31 s, without sunroof
-      task Aim: time 30 s, without sunroof
-    relief Ana: walk 1.4 m/s, knows Spare
-    """
-  roof_advice = "No relief worker knows Roof, which loses 10.0 s a shift."
-  lamp_advice = "No relief worker knows Lamp, which loses 1.0 s a shift."
-  expect advice_for(entries, "SSSP", "--swaps 0") == [roof_advice, lamp_advice]
-  expect advice_for(entries.replace("31 s", "30.999 s"), "sssp") == [roof_advice]
-  expect advice_for(entries, "SSSP") == [lamp_advice]
-}
-
-test "a station whose stop is hidden is named for a second or more, before rounding"
-    with scenarios {
-  // Lamp's stop on the first car comes during Wheels' on the second.
-  entries = """
-    station Wheels: length 6 m, walk 1 m/s
-      task Front: time 35 s, with sunroof
-      task Rear: time 35 s, with sunroof
-    station Lamp: length 6 m, walk 1 m/s
-      task Clip: time 31 s, without sunroof
-      task Aim: time 30 s, without sunroof
-    relief Ana: walk 1.4 m/s, knows Roof
-    """
-  wheels_advice = "No relief worker knows Wheels, which loses 10.0 s a shift."
-  lamp_advice = "No relief worker knows Lamp, which would lose 1.0 s a shift on its own."
-  expect advice_for(entries, "ps") == [wheels_advice, lamp_advice]
-  expect advice_for(entries.replace("31 s", "30.999 s"), "ps") == [wheels_advice]
-}
-
-test "there's no advice for a station that anyone knows, or with no relief workers" with scenarios {
-  // These tasks can't be done side by side, so she gets no post.
-  lamp =
-    "station Lamp: length 6 m, walk 1 m/s\ntask Clip: time 40 s\ntask Aim: time 30 s, after Clip"
-  ana = "relief Ana: walk 1.4 m/s, knows Roof"
-  expect advice_for("{lamp}\n{ana}", "P").size == 1
-  expect advice_for("{lamp}\n{ana}\nrelief Luz: walk 1 m/s, knows Lamp", "P").is_empty()
-  expect advice_for("{lamp}\n{ana}\nrelief Luz: walk 1 m/s", "P").is_empty()
-  expect advice_for(lamp, "P").is_empty()
-}
-
 const three_cars = "car,options,locked\nK1,,\nK2,,\nK3,,\n"
 
 test "a relief worker finishes her task, and takes no more once she has to go" with scenarios {
@@ -817,16 +694,6 @@ test "an `until` needs its unit, and has to be within a day" with scenarios {
     """
   expect keepup("forecast line cars", line_of(entries), three_cars)
     == refused("line:6: `until` {message}")
-}
-
-test "someone who is absent still knows her stations" with scenarios {
-  entries = """
-    station Lamp: length 6 m, walk 1 m/s
-      task Clip: time 40 s, without sunroof
-      task Aim: time 30 s, without sunroof
-    relief Ana: walk 1.4 m/s, knows Lamp, until 0 min
-    """
-  expect advice_for(entries, "sssp") == ["No relief worker knows Roof, which loses 10.0 s a shift."]
 }
 
 test "her post leaves out a station that calls, but never stops the line" with scenarios {
@@ -1055,137 +922,6 @@ test "a bench is blamed if it's much slower than the others'" with scenarios {
   expect keepup("forecast line cars", line, sequence) == printed(expected)
 }
 
-test "a station is named for training even if another's stops hide its own" with scenarios {
-  line = """
-    line: cycle 60 s, spacing 6 m, variation 0%
-    station Left: length 6 m, walk 1 m/s
-      task Hang: time 40 s
-      task Wire: time 35 s
-    station Right: length 6 m, walk 1 m/s
-      task Hang: time 40 s
-      task Wire: time 34 s
-    station Wheels: length 6 m, walk 1 m/s
-      task Bolt on: time 30 s
-    relief Ana: walk 1.4 m/s, knows Wheels
-    """
-  expected = """
-    6 cars, one every 60.0 s. Figures are for one shift, averaged over 100 runs with seed 1.
-
-                Stops  Time lost  9 in 10 within
-    As entered    6.0    117.3 s         117.3 s
-
-    No new posts were found that save 1.0 s or more
-    Relief  Post     Tasks  Working
-    Ana     no post    0.0    0.0 s
-    No relief worker knows Left, which loses 117.3 s a shift.
-    No relief worker knows Right, which would lose 111.3 s a shift on its own.
-
-    No permitted swap was found that saves 1.0 s or more.
-
-    Costliest stops that remain
-    When  Station  Slot  Car  Chance   Lasts  Pattern
-    0h01  Left        1  K1     100%  15.0 s  -
-    0h02  Left        2  K2     100%  20.5 s  -
-    0h03  Left        3  K3     100%  20.5 s  -
-    0h04  Left        4  K4     100%  20.5 s  -
-    0h06  Left        5  K5     100%  20.5 s  -
-    0h07  Left        6  K6     100%  20.5 s  -
-    """
-  sequence = numbered_cars(6, _ => "")
-  expect keepup("plan line cars", line, sequence) == printed(expected)
-}
-
-test "a station where a car has only one task isn't named for training" with scenarios {
-  line = """
-    line: cycle 60 s, spacing 6 m, variation 0%
-    options: tow
-    station Roof: length 6 m, walk 1 m/s
-      task Headliner: time 45 s
-    station Hitch: length 6 m, walk 1 m/s
-      task Hitch: time 90 s, with tow
-    station Bumpers: length 6 m, walk 1 m/s
-      task Front: time 24 s
-      task Rear: time 24 s
-      task Trailer loom: time 20 s, with tow
-    relief Ana: walk 1.4 m/s, at Roof, from Roof, to Roof, knows Roof
-    """
-  expected = """
-    3 cars, one every 60.0 s. Figures are for one shift, averaged over 100 runs with seed 1.
-
-                Stops  Time lost  9 in 10 within
-    As entered    1.0     30.0 s          30.0 s
-
-    No new posts were found that save 1.0 s or more
-    Relief  Post     Tasks  Working
-    Ana     at Roof    0.0    0.0 s
-    No relief worker knows Bumpers, which would lose 8.0 s a shift on its own.
-
-    No permitted swap was found that saves 1.0 s or more.
-
-    Costliest stops that remain
-    When  Station  Slot  Car  Chance   Lasts  Pattern
-    0h03  Hitch       2  K2     100%  30.0 s  tow
-    """
-  sequence = numbered_cars(3, number => if number == 2 { "tow" } else { "" }, locked: [1, 2, 3])
-  expect keepup("plan line cars", line, sequence) == printed(expected)
-}
-
-test "a station whose tasks are all after one another is named, since help there pays"
-    with scenarios {
-  line = """
-    line: cycle 60 s, spacing 6 m, variation 0%, margin 0 m
-    options: sunroof
-    station Roof: length 9 m, walk 1 m/s
-      task Headliner: time 40 s
-      task Lamp: time 30 s, after Headliner
-    station Wheels: length 6 m, walk 1 m/s
-      task Bolt on: time 30 s
-    relief Ana: walk 1.4 m/s, knows Wheels
-    """
-  untrained = """
-    6 cars, one every 60.0 s. Figures are for one shift, averaged over 100 runs with seed 1.
-
-                Stops  Time lost  9 in 10 within
-    As entered    4.0     57.3 s          57.3 s
-
-    No new posts were found that save 1.0 s or more
-    Relief  Post     Tasks  Working
-    Ana     no post    0.0    0.0 s
-    No relief worker knows Roof, which loses 57.3 s a shift.
-
-    No permitted swap was found that saves 1.0 s or more.
-
-    Costliest stops that remain
-    When  Station  Slot  Car  Chance   Lasts  Pattern
-    0h03  Roof        3  K3     100%  10.9 s  -
-    0h04  Roof        4  K4     100%  15.5 s  -
-    0h05  Roof        5  K5     100%  15.5 s  -
-    0h07  Roof        6  K6     100%  15.5 s  -
-    """
-  trained = """
-    6 cars, one every 60.0 s. Figures are for one shift, averaged over 100 runs with seed 1.
-
-                    Stops  Time lost  9 in 10 within
-    As entered        4.0     57.3 s          57.3 s
-    With the posts    2.0     11.8 s          11.8 s
-
-    Post the relief workers like this
-    Relief  Post     Tasks  Working
-    Ana     at Roof    2.0   60.0 s
-
-    No permitted swap was found that saves 1.0 s or more.
-
-    Costliest stops that remain
-    When  Station  Slot  Car  Chance   Lasts  Pattern
-    0h03  Roof        3  K3     100%  10.9 s  -
-    0h05  Roof        5  K5     100%   0.9 s  -
-    """
-  sequence = numbered_cars(6, _ => "")
-  expect keepup("plan line cars", line, sequence) == printed(untrained)
-  expect keepup("plan line cars", line.replace("knows Wheels", "knows Roof"), sequence)
-    == printed(trained)
-}
-
 test "plan doesn't take her post away, even if the shift goes better without her" with scenarios {
   line = """
     line: cycle 60 s, spacing 6 m, variation 0%, margin 0 m
@@ -1256,14 +992,6 @@ test "the only swap goes to the stop where it saves the most after the posts" wi
   sequence = cars_csv("ssSPpppsssSpPpppsssSP").replace("C", "K")
   expect keepup("plan line cars --swaps 1 --reach 1", line, sequence) == printed(expected)
 }
-
-const slow_walker = """
-  line: cycle 60 s, spacing 6 m, variation 0%, margin 0 m
-  options: sunroof
-  station Roof: length 9 m, walk 1 m/s
-    task Headliner: time 45 s
-    task Sunroof: time 30 s, with sunroof
-  """
 
 test "a spreadsheet's own way of saving a sequence is read, locks included" with scenarios {
   rows = [
