@@ -1,8 +1,7 @@
 // These tests run the real main on a simulated machine. Those on reading the files are here, and
 // commands/ has a file for each other subject.
 import server/scenarios { CommandResult, run_command }
-import ./fixtures { cars_csv, line_of, numbered_cars, roof, shift_of }
-import ./wording
+import ./fixtures { cars_csv, line_of, numbered_cars, roof }
 
 pub const roof_line = line_of(roof)
 pub const posted_line = "{roof_line}\nrelief Ana: walk 1.4 m/s, at Roof"
@@ -55,38 +54,6 @@ pub fn printed(text: Str) -> CommandResult { CommandResult { stdout: "{text}\n" 
 
 pub fn refused(message: Str) -> CommandResult {
   CommandResult { exit_code: 2, stderr: "keepup: {message}\n" }
-}
-
-test "forecast names the car that stops the line" with scenarios {
-  expected = """
-    6 cars, one every 60.0 s. Figures are for one shift, averaged over 3 runs with seed 7.
-
-    Expect 1.0 line stops, losing 10.0 s. Nine runs in ten lose at most 10.0 s.
-
-    Station  Work per car  Calls  Helped  Stops  Time lost
-    Roof           55.0 s    1.0     0.0    1.0     10.0 s
-
-    Costliest stops
-    When  Station  Slot  Car  Chance   Lasts  Pattern
-    0h03  Roof        3  C3     100%  10.0 s  sunroof, 3 in a row
-    """
-  expect keepup("forecast line cars --runs 3 --seed 7", roof_line, three_sunroofs)
-    == printed(expected)
-}
-
-test "forecast counts a relief worker's help" with scenarios {
-  expected = """
-    6 cars, one every 60.0 s. Figures are for one shift, averaged over 100 runs with seed 1.
-
-    The line didn't stop in any run.
-
-    Station  Work per car  Calls  Helped  Stops  Time lost
-    Roof           55.0 s    1.0     1.0    0.0      0.0 s
-
-    Relief  Post     Tasks  Working
-    Ana     at Roof    1.0   30.0 s
-    """
-  expect keepup("forecast line cars", posted_line, three_sunroofs) == printed(expected)
 }
 
 test "plan suggests a swap" with scenarios {
@@ -158,80 +125,6 @@ test "plan gives the posts and each swap their own saving, and lists what's left
     == printed(expected)
 }
 
-test "trace charts the drift, the stop and the recovery" with scenarios {
-  expected = """
-    Where work is done along Roof
-    = the worker   + a relief worker   # both   X the line stops
-
-    When  Slot  Car  Options  |start                      end|
-    0h00     1  C1   sunroof  |========================      |
-    0h01     2  C2   sunroof  |     ======================== |
-    0h02     3  C3   sunroof  |          ====================X  calls, stop of 10.0 s
-    0h03     4  C4   -        |           ==============     |
-    0h04     5  C5   -        |      ==============          |
-    0h05     6  C6   -        | ==============               |
-    """
-  expect keepup("trace line cars roof", roof_line, three_sunroofs) == printed(expected)
-  expect keepup("trace line cars roof", posted_line, three_sunroofs).stdout
-    .contains("|          ###########===      |  calls, Ana takes 1 task\n")
-}
-
-test "trace shows only its own station's calls and stops, and names who helped" with scenarios {
-  roof_chart = keepup("trace line cars Roof", two_stations, three_sunroofs).stdout
-  expect roof_chart.count("calls, stop of") == 3
-
-  glass_chart = keepup("trace line cars Glass", two_stations, three_sunroofs).stdout
-  expect not glass_chart.contains("calls") and not glass_chart.contains("stop of")
-  expect glass_chart.ends_with("   -     6  C6   -        |{" ".repeat(30)}|\n")
-
-  helped = "{two_stations}\nrelief Beto: walk 1.4 m/s, at Roof"
-  helped_chart = keepup("trace line cars Roof", helped, three_sunroofs).stdout
-  expect helped_chart.count("calls, Beto takes 1 task\n") == 3
-}
-
-test "trace shows a stop at each of the stations that hold the line together" with scenarios {
-  together = """
-    line: cycle 60 s, spacing 6 m, variation 0%
-    options: sunroof
-    station A: length 6 m, walk 1.1 m/s
-      task T: time 80 s, without sunroof
-    station B: length 6 m, walk 1.1 m/s
-      task T: time 81 s, with sunroof
-    """
-  expect keepup("trace line cars B", together, cars_csv("SP")).stdout
-    .contains("=X  stop of 21.0 s\n")
-  expect keepup("trace line cars A", together, cars_csv("SP")).stdout
-    .ends_with("=X  stop of 20.0 s, put down to B\n")
-}
-
-test "trace shows an option that spares a car a task" with scenarios {
-  spared = roof_line.replace("with sunroof", "without sunroof")
-  expect keepup("trace line cars Roof", spared, three_sunroofs).stdout.count("sunroof") == 3
-}
-
-test "trace can show just the cars around one" with scenarios {
-  chart = keepup("trace line cars Roof --around c10", roof_line, cars_csv("P".repeat(20))).stdout
-  expect ["C1 ", "C2 ", "C14", "C15"].map(id => chart.contains(id)) == [false, true, true, false]
-  expect keepup("trace line cars Doors", roof_line, three_sunroofs)
-    == refused("there's no station named `Doors`")
-  expect keepup("trace line cars Roof --around Z", roof_line, three_sunroofs)
-    == refused("there's no car `Z` in the sequence")
-}
-
-test "trace shows the forecast's run of the same number and seed" with scenarios {
-  // At 3%, only the third sunroof can stop the line, so a run adds just that stop to a forecast.
-  shift = shift_of(roof, "sSSPPP", variation: 3)
-  totals = [1, 2, 3].map(runs => Forecast(shift, Sampling { seed: 7, runs }).stopped_ms())
-  stops = [totals[0], totals[1] - totals[0], totals[2] - totals[1]].map(ms => wording.mean_time(ms))
-  expect Set.of(stops).size == 3
-
-  varied = line_of(roof, variation: 3)
-  for (option, index) in [("", 0), ("--run 1", 0), ("--run 2", 1), ("--run 3", 2)] {
-    chart = keepup("trace line cars Roof --seed 7 {option}", varied, three_sunroofs).stdout
-    expect chart.count("stop of") == 1 and chart.contains("stop of {stops[index]}\n")
-  }
-}
-
 test "bad input is refused, with the file and the line" with scenarios {
   expect keepup("forecast line cars", roof_line, "car,options,locked\nA,sunrof,\n")
     == refused("cars:2: `sunrof` isn't in the line's `options:`")
@@ -273,49 +166,6 @@ test "ditto marks are refused, unless they're quoted" with scenarios {
 
   quoted = dittos.replace(`"`, `""""`).replace("rush", `"rush, red"`).replace("\n", "\r\n")
   expect keepup("forecast line cars", steady, quoted) == printed(expected)
-}
-
-test "a worker whose task runs long calls at the margin" with scenarios {
-  expected = """
-    1 car, one every 60.0 s. Figures are for one shift, averaged over 1 run with seed 13.
-
-    The line didn't stop in any run.
-
-    Station  Work per car  Calls  Helped  Stops  Time lost
-    Roof           53.0 s    1.0     1.0    0.0      0.0 s
-
-    Relief  Post     Tasks  Working
-    Ana     at Roof    1.0    4.1 s
-    """
-  chart = """
-    Where work is done along Roof
-    = the worker   + a relief worker   # both   X the line stops
-
-    When  Slot  Car  Options  |start                      end|
-    0h00     1  K1   -        |===========================###X  calls, Ana takes 1 task, stop of 1.5 s
-    """
-  expect keepup("forecast line cars --runs 1 --seed 13", headliner, one_car) == printed(expected)
-  expect keepup("trace line cars Roof --seed 24", headliner, one_car) == printed(chart)
-}
-
-test "with no margin she calls at the end, even if help then comes too late" with scenarios {
-  expected = """
-    1 car, one every 60.0 s. Figures are for one shift, averaged over 1 run with seed 24.
-
-    Expect 1.0 line stops, losing 6.3 s. Nine runs in ten lose at most 6.3 s.
-
-    Station  Work per car  Calls  Helped  Stops  Time lost
-    Roof           53.0 s    1.0     0.0    1.0      6.3 s
-
-    Relief  Post     Tasks  Working
-    Ana     at Roof    0.0    0.0 s
-
-    Costliest stops
-    When  Station  Slot  Car  Chance  Lasts  Pattern
-    0h01  Roof        1  K1     100%  6.3 s  -
-    """
-  no_margin = headliner.replace(", margin 0.6 m", "")
-  expect keepup("forecast line cars --runs 1 --seed 24", no_margin, one_car) == printed(expected)
 }
 
 test "plan moves someone to save a second, and not for less" with scenarios {
@@ -555,100 +405,6 @@ test "eight tow hitches don't hide three sunroofs in a row" with scenarios {
   expect keepup("plan line cars", line, sequence) == printed(expected)
 }
 
-test "a sunroof is blamed, and not the cloth bench that's quicker than the others'" with scenarios {
-  line = """
-    line: cycle 60 s, spacing 6 m, variation 0%
-    options: sunroof, cloth, leather
-    station Trim: length 9 m, walk 1 m/s
-      task Headliner: time 15 s
-      task Cloth bench: time 28 s, with cloth
-      task Leather bench: time 32 s, with leather
-      task Sunroof: time 26 s, with sunroof
-    """
-  expected = """
-    40 cars, one every 60.0 s. Figures are for one shift, averaged over 100 runs with seed 1.
-
-    Expect 2.0 line stops, losing 15.9 s. Nine runs in ten lose at most 15.9 s.
-
-    Station  Work per car  Calls  Helped  Stops  Time lost
-    Trim           48.6 s    2.0     0.0    2.0     15.9 s
-
-    Costliest stops
-    When  Station  Slot  Car  Chance   Lasts  Pattern
-    0h22  Trim       22  K22    100%   1.5 s  sunroof, 2 in a row
-    0h23  Trim       23  K23    100%  14.5 s  sunroof, 3 in a row
-    """
-  sequence = numbered_cars(40, number => {
-    bench = if number % 10 == 3 { "cloth" } else { "leather" }
-    if 21 <= number <= 23 { "sunroof {bench}" } else { bench }
-  })
-
-  expect keepup("forecast line cars", line, sequence) == printed(expected)
-}
-
-test "a sunroof is blamed, and not the leather bench that's only a little slower" with scenarios {
-  line = """
-    line: cycle 60 s, spacing 6 m, variation 0%
-    options: sunroof, cloth, leather, vinyl
-    station Trim: length 9 m, walk 1 m/s
-      task Headliner: time 15 s
-      task Cloth bench: time 28 s, with cloth
-      task Leather bench: time 32 s, with leather
-      task Vinyl bench: time 27 s, with vinyl
-      task Sunroof: time 26 s, with sunroof
-    """
-  expected = """
-    40 cars, one every 60.0 s. Figures are for one shift, averaged over 100 runs with seed 1.
-
-    Expect 1.0 line stops, losing 11.9 s. Nine runs in ten lose at most 11.9 s.
-
-    Station  Work per car  Calls  Helped  Stops  Time lost
-    Trim           45.1 s    1.0     0.0    1.0     11.9 s
-
-    Costliest stops
-    When  Station  Slot  Car  Chance   Lasts  Pattern
-    0h23  Trim       23  K23    100%  11.9 s  sunroof, 3 in a row
-    """
-  sequence = numbered_cars(40, number => {
-    bench = if number % 10 == 3 { "leather" } else if number % 4 == 0 { "vinyl" } else { "cloth" }
-    if 21 <= number <= 23 { "sunroof {bench}" } else { bench }
-  })
-
-  expect keepup("forecast line cars", line, sequence) == printed(expected)
-}
-
-test "a bench is blamed if it's much slower than the others'" with scenarios {
-  line = """
-    line: cycle 60 s, spacing 6 m, variation 0%
-    options: sunroof, cloth, leather
-    station Trim: length 9 m, walk 1 m/s
-      task Headliner: time 15 s
-      task Cloth bench: time 28 s, with cloth
-      task Leather bench: time 62 s, with leather
-      task Sunroof: time 6 s, with sunroof
-    """
-  expected = """
-    12 cars, one every 60.0 s. Figures are for one shift, averaged over 100 runs with seed 1.
-
-    Expect 2.0 line stops, losing 37.9 s. Nine runs in ten lose at most 37.9 s.
-
-    Station  Work per car  Calls  Helped  Stops  Time lost
-    Trim           52.0 s    2.0     0.0    2.0     37.9 s
-
-    Costliest stops
-    When  Station  Slot  Car  Chance   Lasts  Pattern
-    0h06  Trim        6  K6     100%   9.5 s  leather, 2 in a row
-    0h07  Trim        7  K7     100%  28.5 s  leather, 3 in a row
-    """
-  sequence = numbered_cars(12, number => match number {
-    5 | 6 => "leather"
-    7 => "sunroof leather"
-    else => "cloth"
-  })
-
-  expect keepup("forecast line cars", line, sequence) == printed(expected)
-}
-
 test "the only swap goes to the stop where it saves the most after the posts" with scenarios {
   line = """
     line: cycle 60 s, spacing 6 m, variation 0%, margin 0 m
@@ -714,71 +470,6 @@ test "a spreadsheet's own way of saving a sequence is read, locks included" with
     0h05  Roof        5  K2     100%  6.8 s  sunroof, 3 of the last 5
     """
   expect keepup("plan line cars", slow_walker, "{rows.join("\r\n")}\r\n") == printed(expected)
-}
-
-test "of stops that cost the same, the earliest are listed, each with its own pattern"
-    with scenarios {
-  expected = """
-    18 cars, one every 60.0 s. Figures are for one shift, averaged over 100 runs with seed 1.
-
-    Expect 15.0 line stops, losing 4 min 33 s. Nine runs in ten lose at most 4 min 33 s.
-
-    Station  Work per car  Calls  Helped  Stops   Time lost
-    Roof           71.7 s   15.0     0.0   15.0  4 min 33 s
-
-    Costliest stops
-    When  Station  Slot  Car  Chance   Lasts  Pattern
-    0h03  Roof        3  K3     100%  20.5 s  sunroof, 3 in a row
-    0h04  Roof        4  K4     100%  20.5 s  sunroof, 4 in a row
-    0h06  Roof        5  K5     100%  20.5 s  sunroof, 5 in a row
-    0h07  Roof        6  K6     100%  20.5 s  sunroof, 6 in a row
-    0h11  Roof        9  K9     100%  20.5 s  sunroof, 4 of the last 5
-    0h12  Roof       10  K10    100%  20.5 s  sunroof, 4 of the last 5
-    0h13  Roof       11  K11    100%  20.5 s  sunroof, 4 in a row
-    0h15  Roof       12  K12    100%  20.5 s  sunroof, 5 in a row
-    0h18  Roof       15  K15    100%  20.5 s  sunroof, 4 of the last 5
-    0h20  Roof       16  K16    100%  20.5 s  sunroof, 4 of the last 5
-    and 5 more
-    """
-  sequence = numbered_cars(18, number => if number is 7 | 13 { "" } else { "sunroof" })
-  expect keepup("forecast line cars", slow_walker, sequence) == printed(expected)
-}
-
-test "trace shows the cars around one even if they have no work there" with scenarios {
-  line = """
-    line: cycle 60 s, spacing 6 m, variation 0%, margin 0 m
-    options: sunroof, tow
-    station Roof: length 6 m, walk 1 m/s
-      task Sunroof: time 80 s, with sunroof
-    station Hitch: length 6 m, walk 1 m/s
-      task Hitch: time 85 s, with tow
-    """
-  expected = """
-    Where work is done along Roof
-    = the worker   + a relief worker   # both   X the line stops
-
-    When  Slot  Car  Options  |start                      end|
-       -     3  K3   -        |                              |
-       -     4  K4   -        |                              |
-       -     5  K5   -        |                              |
-       -     6  K6   -        |                              |
-       -     7  K7   -        |                              |
-       -     8  K8   -        |                              |
-       -     9  K9   -        |                              |
-       -    10  K10  -        |                              |
-    0h10    11  K11  sunroof  |==============================X  stop of 20.0 s, put down to Hitch
-       -    12  K12  -        |                              |
-       -    13  K13  -        |                              |
-       -    14  K14  -        |                              |
-       -    15  K15  -        |                              |
-    """
-  sequence = numbered_cars(18, number => match number {
-    10 => "tow"
-    11 => "sunroof"
-    else => ""
-  })
-
-  expect keepup("trace line cars roof --around k11", line, sequence) == printed(expected)
 }
 
 test "two cars can't have the same id, even in different case" with scenarios {
