@@ -1,31 +1,13 @@
 import random
-import ./fixtures {
-  cars_csv, ordered_shifts, random_shift, read_shift, roof, shift_of, shifts_with_departures,
-  with_training,
-}
+import ./fixtures { ShiftKind, cars_csv, drawn_shifts, read_shift, roof, seeds_from, shift_of }
 import ./simulation { Simulator }
 
-test "a simulated run keeps the rules" (seed: Int) {
-  shift = random_shift(seed)
-  expect find_violation(shift, Simulator(shift, seed).run(1, keeps_log: true)) is none
-}
-
-test "so does one whose tasks wait for others" (seed: Int) {
-  for shift in ordered_shifts(seed) {
-    expect find_violation(shift, Simulator(shift, seed).run(1, keeps_log: true)) is none
-  }
-}
-
-test "so does one whose relief workers only know some stations" (seed: Int) {
-  for ordered in ordered_shifts(seed) {
-    shift = with_training(ordered, seed)
-    expect find_violation(shift, Simulator(shift, seed).run(1, keeps_log: true)) is none
-  }
-}
-
-test "so does one whose relief workers have to go" (seed: Int) {
-  for shift in shifts_with_departures(seed) {
-    expect find_violation(shift, Simulator(shift, seed).run(1, keeps_log: true)) is none
+test "a simulated run keeps the rules" (first_seed: Int) {
+  kind = each(ShiftKind.all)
+  for seed in seeds_from(first_seed, 20) {
+    for shift in drawn_shifts(kind, seed) {
+      expect find_violation(shift, Simulator(shift, seed).run(1, keeps_log: true)) is none
+    }
   }
 }
 

@@ -245,3 +245,25 @@ pub fn deserted_shift(seed: Int) -> Shift {
 pub fn shifts_with_departures(seed: Int) -> List<Shift> {
   ordered_shifts(seed).map(shift => with_departures(shift, seed)) + [deserted_shift(seed)]
 }
+
+// Every kind of drawn shift that a run is checked on. Add a new kind here, and both the model and
+// the audit get it.
+pub type ShiftKind = crowded | uneven | tight | ordered | trained | departing
+
+pub fn drawn_shifts(kind: ShiftKind, seed: Int) -> List<Shift> {
+  match kind {
+    :crowded => [random_shift(seed)]
+    :uneven => [uneven_shift(seed)]
+    :tight => [tight_shift(seed)]
+    :ordered => ordered_shifts(seed)
+    :trained => ordered_shifts(seed).map(shift => with_training(shift, seed))
+    :departing => shifts_with_departures(seed)
+  }
+}
+
+// This seed, and more that follow from it. A test gets about as many runs however many kinds of
+// shift it has, so one that tries them all needs several seeds in each run.
+pub fn seeds_from(seed: Int, count: Size) -> List<Int> {
+  var rng = random.stream(seed, 4)
+  List.filled_by(count, index => if index == 0 { seed } else { rng.below(Int.max_value()) })
+}

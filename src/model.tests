@@ -1,8 +1,8 @@
 // A slow model of a run, which moves every car and person a millisecond at a time. It shares only
 // the shift and the drawn task times with the simulation.
 import ./fixtures {
-  cars_csv, deserted_shift, ordered_shifts, random_shift, read_shift, roof, shift_of,
-  shifts_with_departures, tight_shift, uneven_shift, with_training,
+  ShiftKind, cars_csv, deserted_shift, drawn_shifts, ordered_shifts, random_shift, read_shift, roof,
+  seeds_from, shift_of, tight_shift,
 }
 import ./history { History }
 import ./luck { Luck }
@@ -250,38 +250,18 @@ fn modeled_run(shift: Shift, seed: Int) -> Run {
   model.run
 }
 
-test "every job, call and stop matches the model to the millisecond" (seed: Int) {
-  shift = random_shift(seed)
+fn expect_modeled_run(shift: Shift, seed: Int) {
   expect Simulator(shift, seed).run(1, keeps_log: true) == modeled_run(shift, seed)
 }
 
-test "so do those of stations that hold several cars, or less than one" (seed: Int) {
-  shift = uneven_shift(seed)
-  expect Simulator(shift, seed).run(1, keeps_log: true) == modeled_run(shift, seed)
-}
-
-test "so do those of shifts on which a task that runs long decides who calls" (seed: Int) {
-  shift = tight_shift(seed)
-  expect Simulator(shift, seed).run(1, keeps_log: true) == modeled_run(shift, seed)
-}
-
-test "so do those of shifts whose tasks wait for others" (seed: Int) {
-  for shift in ordered_shifts(seed) {
-    expect Simulator(shift, seed).run(1, keeps_log: true) == modeled_run(shift, seed)
+test "every job, call and stop matches the model to the millisecond" (first_seed: Int) {
+  kind = each(ShiftKind.all)
+  for seed in seeds_from(first_seed, 3) {
+    for shift in drawn_shifts(kind, seed) { expect_modeled_run(shift, seed) }
   }
 }
 
-test "so do those whose relief workers only know some stations" (seed: Int) {
-  shift = with_training(ordered_shifts(seed)[each(0..3)], seed)
-  expect Simulator(shift, seed).run(1, keeps_log: true) == modeled_run(shift, seed)
-}
-
-test "so do those whose relief workers have to go" (seed: Int) {
-  shift = shifts_with_departures(seed)[each(0..4)]
-  expect Simulator(shift, seed).run(1, keeps_log: true) == modeled_run(shift, seed)
-}
-
-test "so do those in which a task outlasts a stop, and then ends just at the margin" (seed: Int) {
+test "a run matches the model if a task outlasts a stop, and ends just at the margin" (seed: Int) {
   // With no relief workers, the margin can be moved without changing when a task ends.
   var shift = tight_shift(seed)
   (shift.line.relief, shift.posts) = ([], [])
@@ -293,7 +273,7 @@ test "so do those in which a task outlasts a stop, and then ends just at the mar
 
   place = History(shift.line.cycle_ms, run.stops).place_of(work.job.slot, work.ended)
   shift.line.margin = shift.line.stations[work.station].end - place
-  expect Simulator(shift, seed).run(1, keeps_log: true) == modeled_run(shift, seed)
+  expect_modeled_run(shift, seed)
 }
 
 test "a worker doesn't call for a car that reaches the margin while she's away from it" {
@@ -311,9 +291,7 @@ test "a worker doesn't call for a car that reaches the margin while she's away f
     relief Ana: walk 9 m/s, at A, until 0.01 min
     """
   shift = read_shift(text, cars_csv("SP"))
-  for seed in 0..30 {
-    expect Simulator(shift, seed).run(1, keeps_log: true) == modeled_run(shift, seed)
-  }
+  for seed in 0..30 { expect_modeled_run(shift, seed) }
 }
 
 test "random shifts often have stops and relief work" {

@@ -11,6 +11,23 @@ fn plan_for(sequence: Str, count: Size = 3, reach: Size = 5, variation: Int = 0)
 
 fn Plan.slots(self) -> List<(Size, Size)> { @order.swaps.map(swap => (swap.first, swap.second)) }
 
+// The most that one more swap would save, found by trying every pair of cars that are neither
+// locked nor in a slot that's already `moved`.
+fn best_swap_saving_ms(before: Forecast, reach: Size, moved: [Size] = []) -> Int {
+  cars = before.shift.cars
+  var best_ms = 0
+  for first in 0..cars.size {
+    for second in first + 1..min(first + reach + 1, cars.size) {
+      if [first, second].any(slot => cars[slot].is_locked or moved.has(slot)) { continue }
+      var swapped = copy before.shift
+      swapped.cars.swap(first, second)
+      best_ms = max(best_ms, before.stopped_ms() - Forecast(swapped, before.sampling).stopped_ms())
+    }
+  }
+
+  best_ms
+}
+
 test "the shortest swap that breaks up three sunroofs is suggested" {
   plan = plan_for("SSSPPP")
   expect plan.slots() == [(2, 3)]
@@ -60,16 +77,8 @@ test "a short shift with no variation gets the best swap that there is" (seed: I
   shift = contested_shift(seed)
   sampling = Sampling { seed, runs: 1 }
   plan = Plan(shift, sampling, SwapLimits { count: 1, reach: 2 })
-
-  for first in 0..shift.cars.size {
-    for second in first + 1..min(first + 3, shift.cars.size) {
-      if shift.cars[first].is_locked or shift.cars[second].is_locked { continue }
-      var swapped = copy plan.posted.shift
-      swapped.cars.swap(first, second)
-      saving_ms = plan.posted.stopped_ms() - Forecast(swapped, sampling).stopped_ms()
-      expect saving_ms < 1000 or saving_ms <= plan.savings_ms.sum()
-    }
-  }
+  best_ms = best_swap_saving_ms(plan.posted, reach: 2)
+  expect best_ms < 1000 or best_ms <= plan.savings_ms.sum()
 }
 
 // Puts some tow hitches ahead of a sequence. Each stops the line for a minute wherever it comes.
@@ -108,14 +117,7 @@ test "with no variation, a plan with swaps to spare leaves none that saves a sec
   sampling = Sampling { seed, runs: 1 }
   plan = Plan(shift, sampling, SwapLimits { count: shift.cars.size, reach: 2 })
   moved = plan.order.swaps.flat_map(swap => [swap.first, swap.second])
-  for first in 0..shift.cars.size {
-    for second in first + 1..min(first + 3, shift.cars.size) {
-      if [first, second].any(slot => shift.cars[slot].is_locked or moved.has(slot)) { continue }
-      var swapped = copy plan.planned.shift
-      swapped.cars.swap(first, second)
-      expect plan.planned.stopped_ms() - Forecast(swapped, sampling).stopped_ms() < 1000
-    }
-  }
+  expect best_swap_saving_ms(plan.planned, reach: 2, moved: moved) < 1000
 }
 
 test "stops that no swap can shorten don't keep the best swap from a plan" (hitches: HitchCount) {
