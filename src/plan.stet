@@ -82,7 +82,8 @@ fn Plan.add_swap(edit self) -> Bool {
   sampling = @planned.sampling
   if @planned.stopped_ms() < least_saving_ms * sampling.runs { return false }
 
-  for batch in swaps_to_try(@planned.shift, @order, sampling.seed) {
+  candidates = swaps_to_try(@planned.shift, @order, sampling.seed)
+  for batch in [candidates.likely, candidates.rest] {
     for swap in promising_swaps(batch, @planned.shift, @order, sampling.seed) {
       order = @order.after(swap)
       swapped = Forecast(@planned.shift.with_cars(order.cars), sampling)

@@ -142,7 +142,8 @@ test "cars with the same tasks aren't swapped for their luck" {
   // Here a sunroof makes no difference to the work.
   shift = shift_of(roof.replace(", with sunroof", ""), "SPSPSP", variation: 90)
   order = Resequencing(shift.cars, SwapLimits { count: 3, reach: 5 })
-  expect swaps_to_try(shift, order, 1).all(batch => batch.is_empty())
+  candidates = swaps_to_try(shift, order, 1)
+  expect candidates.likely.is_empty() and candidates.rest.is_empty()
 }
 
 test "following a plan by hand gives the forecast that it promised" (seed: Int) {

@@ -16,28 +16,40 @@ const outsiders_tried = 16
 const nearby_slots = 10
 const nearby_runs = 2
 
-// Returns the permitted swaps in two batches: the likely ones, and then all the rest. Both are
-// empty if the line never stops in trials.
-pub fn swaps_to_try(shift: Shift, order: Resequencing, seed: Int) -> List<List<Swap>> {
-  claim every batch in result {
-    every swap in batch { order.permits(swap) and changes_the_work(shift, swap) }
-  }
+// Every permitted swap that changes the work. A plan only turns to the rest if no likely one pays.
+pub data Candidates { likely: List<Swap>, rest: List<Swap> }
 
-  var found = Set<Swap>(), tried = 0, suspected = 0
-  for slot in suspects(shift, order, seed) {
-    invariant every swap in found { order.permits(swap) and changes_the_work(shift, swap) }
+// The likely swaps are those of the cars that are most suspected of causing the stops, and the few
+// outsiders that look best. There are none at all if the line never stops in trials.
+pub fn swaps_to_try(shift: Shift, order: Resequencing, seed: Int) -> Candidates {
+  claim every swap in result.likely { order.permits(swap) and changes_the_work(shift, swap) }
+  claim every swap in result.rest { order.permits(swap) and changes_the_work(shift, swap) }
 
-    choices = swaps_for(slot, shift, order)
-    if choices.is_empty() { continue }
-    found.extend(choices)
-    tried += 1
-    if tried <= suspects_tried { suspected = found.size }
-  }
-
-  swaps = found.keys()
-  outsiders = by_nearby_saving(swaps[suspected..], shift, seed)
+  split = split_by_suspicion(shift, order, seed)
+  outsiders = by_nearby_saving(split.rest, shift, seed)
   best = outsiders.first_items(outsiders_tried)
-  [swaps[..suspected] + best, copy outsiders[best.size..]]
+  Candidates { likely: split.likely + best, rest: copy outsiders[best.size..] }
+}
+
+// Takes a swap as likely if it moves one of the prime suspects. A car with no swap isn't one.
+fn split_by_suspicion(shift: Shift, order: Resequencing, seed: Int) -> Candidates {
+  claim every swap in result.likely { order.permits(swap) and changes_the_work(shift, swap) }
+  claim every swap in result.rest { order.permits(swap) and changes_the_work(shift, swap) }
+
+  var likely = Set<Swap>(), rest = Set<Swap>(), suspect_count = 0
+  for slot in slots_by_suspicion(shift, order, seed) {
+    swaps = swaps_for(slot, shift, order)
+    if swaps.is_empty() { continue }
+
+    if suspect_count < suspects_tried {
+      suspect_count += 1
+      likely.extend(swaps)
+    } else {
+      rest.extend(swaps.filter(swap => not likely.has(swap)))
+    }
+  }
+
+  Candidates { likely: likely.keys(), rest: rest.keys() }
 }
 
 // Returns those of a batch that shorten the stops in trials, best first.
@@ -57,9 +69,10 @@ pub spec fn changes_the_work(shift: Shift, swap: Swap) -> Bool {
   }
 }
 
-// The slots of the movable cars that lead up to a stop, starting with the costliest stop. The other
-// movable cars follow, since any of them may be keeping a relief worker busy.
-fn suspects(shift: Shift, order: Resequencing, seed: Int) -> List<Size> {
+// The slot of every movable car, or of none if the line never stops. Those that lead up to a stop
+// come first, starting with the costliest stop. The others follow, since any of them may be keeping
+// a relief worker busy.
+fn slots_by_suspicion(shift: Shift, order: Resequencing, seed: Int) -> List<Size> {
   var stopped_ms = Map<Size, Int>()
   for run in trials.runs(shift, seed) {
     for stop in run.stops { stopped_ms.get_or_insert(stop.slot, 0) += stop.ms }
@@ -115,20 +128,30 @@ fn by_nearby_saving(swaps: [Swap], shift: Shift, seed: Int) -> List<Swap> {
 // What a swap saves in a shift of just the cars around its two slots. That's only an estimate,
 // since it misses any drift or stop that comes from further away.
 fn nearby_saving_ms(swap: Swap, shift: Shift, seed: Int) -> Int {
-  start = max(swap.first - nearby_slots, 0)
-  end = min(swap.second + nearby_slots + 1, shift.cars.size)
-  cut_start = min(swap.first + nearby_slots + 1, end)
-  cut_end = max(swap.second - nearby_slots, cut_start)
-  var excerpt = shift.with_cars(shift.cars[start..cut_start] + shift.cars[cut_end..end])
+  front = stretch_around(swap.first, shift)
+  back = stretch_around(swap.second, shift)
+
+  // The excerpt is the two stretches end to end. If they're apart, the cars between them are left
+  // out, and if they overlap, the cars in both are only taken once.
+  left_out = max(back.start - front.end, 0)
+  var excerpt =
+    shift.with_cars(shift.cars[front.start..front.end] + shift.cars[front.end + left_out..back.end])
 
   // Its clock starts with its own first car.
   for edit relief in excerpt.line.relief {
-    relief.until_ms = relief.until_ms.map(ms => max(ms - start * shift.line.cycle_ms, 0))
+    relief.until_ms = relief.until_ms.map(ms => max(ms - front.start * shift.line.cycle_ms, 0))
   }
 
   before_ms = trials.stopped_ms(excerpt, seed, nearby_runs)
   if before_ms == 0 { return 0 }
 
-  excerpt.cars.swap(swap.first - start, swap.second - start - (cut_end - cut_start))
+  excerpt.cars.swap(swap.first - front.start, swap.second - front.start - left_out)
   before_ms - trials.stopped_ms(excerpt, seed, nearby_runs)
+}
+
+// The slots from `start` up to, but not including, `end`.
+data Stretch { start: Size, end: Size }
+
+fn stretch_around(slot: Size, shift: Shift) -> Stretch {
+  Stretch { start: max(slot - nearby_slots, 0), end: min(slot + nearby_slots + 1, shift.cars.size) }
 }
