@@ -46,6 +46,11 @@ pub fn requires(car: Car, task: Task) -> Bool {
     and not task.excludes.any(option => car.options.has(option))
 }
 
+// The standard time of those tasks that a car gets.
+pub fn work_ms(car: Car, tasks: [Task]) -> Int {
+  tasks.sum(task => if requires(car, task) { Int(task.standard_ms) } else { 0 })
+}
+
 // Returns a station's jobs by car, and then as listed.
 pub fn jobs(cars: [Car], tasks: [Task]) -> List<Job> {
   // Each car is down for each task that it requires exactly once, and for nothing else.

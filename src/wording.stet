@@ -1,5 +1,6 @@
-// How reports write numbers, options and posts.
+// How reports write numbers, options, posts and patterns.
 import ./line { Line, Post }
+import ./pattern { Pattern }
 
 // A mean, to one decimal place.
 pub fn mean(total: Int, count: Int) -> Text {
@@ -33,6 +34,16 @@ pub fn post(line: Line, given: Post?) -> Text {
   if first != at { text.add(", from {line.stations[first].name}") }
   if last != at { text.add(", to {line.stations[last].name}") }
   text
+}
+
+pub fn pattern(found: Pattern?) -> Text {
+  Pattern { option, is_fitted, recurrence } = found else return "-"
+  name = if is_fitted { copy option } else { "no {option}" }
+  match recurrence {
+    :once => name
+    :in_a_row(count) => "{name}, {count} in a row"
+    :scattered(count, among) => "{name}, {count} of the last {among}"
+  }
 }
 
 expect [mean(0, 100), mean(1, 100), mean(995, 100)] == ["0.0", "<0.1", "10.0"]
