@@ -1,11 +1,9 @@
 // What `keepup plan` prints.
 import unicode { format_table }
-import ./cars { Car }
 import ./forecast { Forecast, least_saving_ms }
 import ./forecast_report
-import ./line { Station }
 import ./plan { Plan }
-import ./shift { requires }
+import ./training { TrainingGap, training_gaps }
 import ./wording { mean, mean_time }
 
 pub fn text(plan: Plan) -> Text {
@@ -60,39 +58,20 @@ fn posts(plan: Plan) -> Text {
     "No new posts were found that save {mean_time(least_saving_ms)} or more"
   }
 
-  "{title}\n{forecast_report.relief(plan.planned)}{training_gaps(plan.planned)}"
+  advice = training_gaps(plan.planned).map(gap => training_line(gap, plan.planned))
+  "{title}\n{forecast_report.relief(plan.planned)}{advice.join("")}"
 }
 
-// A line for each station at which it could pay to train someone.
-fn training_gaps(forecast: Forecast) -> Text {
-  line = forecast.shift.line
-  var said = ""
-  for index, station in line.stations {
-    if line.relief.any(relief => relief.knows(index)) { continue }
-    if not has_tasks_to_share(station, forecast.shift.cars) { continue }
-    if loss(forecast, index) is some(words) {
-      said.add("No relief worker knows {station.name}, which {words}.\n")
-    }
+fn training_line(gap: TrainingGap, forecast: Forecast) -> Text {
+  name = forecast.shift.line.stations[gap.station].name
+  lost = mean_time(gap.lost_ms, forecast.sampling.runs)
+  loss = if gap.is_on_its_own {
+    "would lose {lost} a shift on its own"
+  } else {
+    "loses {lost} a shift"
   }
 
-  said
-}
-
-// A relief worker can't help with a car's only task.
-fn has_tasks_to_share(station: Station, cars: [Car]) -> Bool {
-  cars.any(car => station.tasks.count(task => requires(car, task)) > 1)
-}
-
-// Says what a station loses, if that's a second a shift. Another station's stops can hide its own,
-// so one that loses less is also tried by itself.
-fn loss(forecast: Forecast, station: Size) -> Text? {
-  runs = forecast.sampling.runs
-  lost_ms = forecast.stations[station].stopped_ms
-  if lost_ms >= least_saving_ms * runs { return "loses {mean_time(lost_ms, runs)} a shift" }
-
-  alone_ms = Forecast(forecast.shift.with_tasks_only_at(station), forecast.sampling).stopped_ms()
-  if alone_ms < least_saving_ms * runs { return none }
-  "would lose {mean_time(alone_ms, runs)} a shift on its own"
+  "No relief worker knows {name}, which {loss}.\n"
 }
 
 fn swaps(plan: Plan) -> Text {

@@ -2,7 +2,10 @@ import random
 import ./fixtures { shift_of, training_advice }
 import ./forecast { Sampling }
 import ./line { Post }
+import ./plan { Plan }
+import ./plan_report
 import ./resequencing { SwapLimits }
+import ./wording { mean_time }
 
 // A plan for a line that has several overloaded stations, most of which nobody knows.
 fn untrained_plan(seed: Int) -> Plan {
@@ -43,7 +46,7 @@ test "no station that nobody knows is left out, if it would stop the line once t
     }
   }
 
-  expect training_advice(text(plan)) == expected
+  expect training_advice(plan_report.text(plan)) == expected
 }
 
 test "a station that's named has work for a relief worker, and one that has isn't passed over" (
@@ -63,7 +66,8 @@ test "a station that's named has work for a relief worker, and one that has isn'
   for _ in 0..rng.between(1, 3) { sequence.push_char(Char("SP"[rng.below(2)])) }
   shift = shift_of(entries, sequence)
   sampling = Sampling { seed, runs: 1 }
-  lines = training_advice(text(Plan(shift, sampling, SwapLimits { count: 0, reach: 0 })))
+  plan = Plan(shift, sampling, SwapLimits { count: 0, reach: 0 })
+  lines = training_advice(plan_report.text(plan))
 
   for index in 0..3 {
     var trained = copy shift
