@@ -8,10 +8,10 @@ const ms_per_thousandth_of_minute = 60
 // There's a post for each relief worker, which is none if she hasn't been given one.
 pub data LineFile { line: Line, posts: List<Post?> }
 
-// The conveyor's speed, which turns meters into the simulation's distances.
-data Conveyor { cycle_ms: Int, spacing_mm: Int }
+// Turns meters into the simulation's distances, going by how fast the line moves.
+data Scale { cycle_ms: Int, spacing_mm: Int }
 
-fn Conveyor.distance(self, mm: Int) -> Int {
+fn Scale.distance(self, mm: Int) -> Int {
   // It's rounded down, to a whole millisecond of the conveyor's travel.
   claim result % 1000 == 0
   claim if mm >= 0 and @cycle_ms > 0 and @spacing_mm > 0 {
@@ -21,16 +21,16 @@ fn Conveyor.distance(self, mm: Int) -> Int {
   mm * @cycle_ms / @spacing_mm * conveyor_pace
 }
 
-fn read_pace(entry: Entry, conveyor: Conveyor) -> Pace {
+fn read_pace(entry: Entry, scale: Scale) -> Pace {
   // It's rounded down, so nobody is taken to walk faster than was entered.
-  claim if succeeds and conveyor.spacing_mm > 0 {
-    result * conveyor.spacing_mm
-      <= entry.thousandths("walk", :speed) * conveyor.cycle_ms
-      < (result + 1) * conveyor.spacing_mm
+  claim if succeeds and scale.spacing_mm > 0 {
+    result * scale.spacing_mm
+      <= entry.thousandths("walk", :speed) * scale.cycle_ms
+      < (result + 1) * scale.spacing_mm
   }
 
   mm_per_second = entry.thousandths("walk", :speed)
-  Pace.of(mm_per_second * conveyor.cycle_ms / conveyor.spacing_mm)
+  Pace.of(mm_per_second * scale.cycle_ms / scale.spacing_mm)
     else fail entry.mistake("`walk` has to be faster than the line moves")
 }
 
@@ -89,14 +89,14 @@ fn read_task(entry: Entry, earlier: [Task], options: [Text]) -> Task {
 }
 
 // Each station begins where the one before it ends.
-fn read_station(entry: Entry, earlier: [Station], conveyor: Conveyor) -> Station {
+fn read_station(entry: Entry, earlier: [Station], scale: Scale) -> Station {
   entry.allow_only(["length", "walk"])
   start = earlier.last()?.end else 0
   Station {
     name: read_name(entry, earlier.map(station => station.name)),
     start,
-    end: start + conveyor.distance(entry.thousandths("length", :length)),
-    pace: read_pace(entry, conveyor),
+    end: start + scale.distance(entry.thousandths("length", :length)),
+    pace: read_pace(entry, scale),
     tasks: [],
   }
 }
@@ -146,15 +146,15 @@ pub fn parse(text: Str) -> LineFile {
 
   header = entries[0]
   header.allow_only(["cycle", "spacing", "variation", "margin"])
-  conveyor = Conveyor {
+  scale = Scale {
     cycle_ms: header.thousandths("cycle", :cycle),
     spacing_mm: header.thousandths("spacing", :length),
   }
 
   var line = Line {
-    cycle_ms: conveyor.cycle_ms,
+    cycle_ms: scale.cycle_ms,
     variation: header.thousandths("variation", :variation),
-    margin: conveyor.distance(header.thousandths("margin", :margin, if_missing: 0)),
+    margin: scale.distance(header.thousandths("margin", :margin, if_missing: 0)),
     options: [],
     stations: [],
     relief: [],
@@ -163,7 +163,7 @@ pub fn parse(text: Str) -> LineFile {
   for entry in entries[1..] {
     match entry.kind {
       "options" => add_options(entry, edit line.options)
-      "station" => line.stations.push(read_station(entry, line.stations, conveyor))
+      "station" => line.stations.push(read_station(entry, line.stations, scale))
       "task" => {
         edit station = line.stations.last() else fail entry.mistake("a task goes below its station")
         station.tasks.push(read_task(entry, station.tasks, line.options))
@@ -173,7 +173,7 @@ pub fn parse(text: Str) -> LineFile {
         name = read_name(entry, line.relief.map(relief => relief.name))
         line.relief.push(Relief {
           name,
-          pace: read_pace(entry, conveyor),
+          pace: read_pace(entry, scale),
           until_ms: read_until(entry),
         })
       }
